@@ -1,0 +1,15 @@
+# Notes
+
+## Open questions
+- **What should the totals be while chunks are missing?** SPEC.md doesn't say. The state after a gap is unknown, so a partial report counts only up to the first gap, and guesses nothing about the rest.
+- **Does a span that's still open at the end of the stream count?** We say yes, so that a last word or a last run of failures isn't lost. A table can discard it instead.
+- **Is a chunk that's sent twice an overlap?** We say yes, and refuse it, even if it's identical.
+
+## Rules that must always hold
+1. However I cut my stream, and in whatever order and grouping I join the summaries, I get the totals of one pass from start to end.
+2. My longest span is the one that a single pass finds, even if it crosses many chunks.
+3. Nothing is counted twice: a chunk that overlaps another is refused, and a chunk that fits is accepted.
+4. A refused chunk changes nothing.
+5. A total is called final only when my chunks cover the whole stream without gaps.
+6. The ranges that I'm told are missing are exactly those that I haven't supplied.
+7. Summaries that were made with different tables are never mixed.
