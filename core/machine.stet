@@ -1,0 +1,116 @@
+// Checks a table, and turns its names into indexes.
+
+import ./spans { Edge }
+import ./tables { Action, Row, Table, TableError }
+
+// A table that has been checked, and is ready to run.
+pub type Machine {
+  pub readonly states: List<Text>,
+  pub readonly counters: List<Text>,
+  pub readonly spans: List<Text>,
+  internal readonly start: Size,
+  // There's a step for each of the table's rows.
+  steps: List<Step>,
+  // The row that applies, by state and then by symbol.
+  row_for: List<[Size; 256]>,
+  // What the end of the stream does in each state.
+  internal readonly endings: List<Changes>,
+}
+
+internal data Step { next: Size, changes: Changes }
+
+// No counter is added to twice, and the edges are in the order that they happen.
+internal data Changes { adds: List<Add>, edges: List<SpanEdge> }
+internal data Add { counter: Size, amount: Int }
+internal data SpanEdge { span: Size, edge: Edge, is_after: Bool }
+
+pub fn Machine.new(source: Table) -> Machine fails TableError {
+  states = Set.of(source.rows.map(row => row.from)).keys()
+  names = Names {
+    states: numbered(states),
+    counters: numbered(source.counters),
+    spans: numbered(source.spans),
+  }
+
+  start = names.state(source.start)
+  steps =
+    source.rows.map(row => Step { next: names.state(row.to), changes: names.changes(row.actions) })
+
+  var rows_from = List.filled(states.size, List<Size>())
+  for index, row in source.rows { rows_from[names.state(row.from)].push(index) }
+  row_for =
+    List.filled_by(states.size, state => choose_rows(states[state], source.rows, rows_from[state]))
+
+  var last_actions = List.filled(states.size, List<Action>())
+  for ending in source.endings {
+    last_actions[names.state(ending.state)].extend(ending.actions)
+  }
+
+  endings = last_actions.map(actions => names.changes(actions))
+
+  Machine { states, counters: source.counters, spans: source.spans, start, steps, row_for, endings }
+}
+
+internal fn Machine.step(self, state: Size, symbol: u8) -> read Step {
+  @steps[@row_for[state][symbol]]
+}
+
+// For each symbol, finds the first of one state's rows that matches it.
+fn choose_rows(state: Str, rows: [Row], candidates: [Size]) -> [Size; 256] fails TableError {
+  var chosen: [Size; 256] = [0; 256]
+  for code in 0..256 {
+    symbol = u8(code)
+    chosen[code] =
+      candidates.first_where(row => rows[row].on.has(symbol)) else fail :no_row(state, symbol)
+  }
+
+  if candidates.first_where(row => not chosen.has(row)) is some(row) { fail :unused_row(row) }
+  chosen
+}
+
+type Names { states: Map<Text, Size>, counters: Map<Text, Size>, spans: Map<Text, Size> }
+
+fn numbered(names: [Text]) -> Map<Text, Size> fails TableError {
+  var indexes = Map<Text, Size>()
+  for index, name in names {
+    if indexes.put(name, index) is not none { fail :repeated_name(name) }
+  }
+
+  indexes
+}
+
+fn Names.state(self, name: Str) -> Size fails TableError {
+  @states.get(name) else fail :unknown_state(name)
+}
+
+fn Names.span(self, name: Str) -> Size fails TableError {
+  @spans.get(name) else fail :unknown_span(name)
+}
+
+fn Names.changes(self, actions: [Action]) -> Changes fails TableError {
+  var amounts = Map<Text, i128>(), edges = List<SpanEdge>()
+  for action in actions {
+    (name, edge, is_after) = match action {
+      :add(counter, amount) => {
+        amounts.get_or_insert(counter, 0) += amount
+        continue
+      }
+      :open(span) => (span, Edge.open, false)
+      :close(span) => (span, Edge.close, false)
+      :discard(span) => (span, Edge.discard, false)
+      :open_after(span) => (span, Edge.open, true)
+      :close_after(span) => (span, Edge.close, true)
+    }
+
+    edges.push(SpanEdge { span: @span(name), edge, is_after })
+  }
+
+  var adds = List<Add>()
+  for name, total in amounts {
+    counter = @counters.get(name) else fail :unknown_counter(name)
+    amount = Int.of(total) else fail :amount_too_large(name)
+    adds.push(Add { counter, amount })
+  }
+
+  Changes { adds, edges: edges.sorted_by(edge => edge.is_after) }
+}
