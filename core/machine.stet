@@ -16,6 +16,12 @@ pub type Machine {
   // What the end of the stream does in each state.
   internal readonly endings: List<Changes>,
 }
+  // Every state has a step for every symbol, which leads to another of the states.
+  claim @start < @states.size and @row_for.size == @states.size and @endings.size == @states.size
+  claim every rows in @row_for {
+    every row in rows { row < @steps.size }
+  }
+  claim every step in @steps { step.next < @states.size }
 
 internal data Step { next: Size, changes: Changes }
 
@@ -57,6 +63,10 @@ internal fn Machine.step(self, state: Size, symbol: u8) -> read Step {
 
 // For each symbol, finds the first of one state's rows that matches it.
 fn choose_rows(state: Str, rows: [Row], candidates: [Size]) -> [Size; 256] fails TableError {
+  claim if succeeds {
+    every row in result { row < rows.size }
+  }
+
   var chosen: [Size; 256] = [0; 256]
   for code in 0..256 {
     symbol = u8(code)
@@ -71,6 +81,10 @@ fn choose_rows(state: Str, rows: [Row], candidates: [Size]) -> [Size; 256] fails
 type Names { states: Map<Text, Size>, counters: Map<Text, Size>, spans: Map<Text, Size> }
 
 fn numbered(names: [Text]) -> Map<Text, Size> fails TableError {
+  claim if succeeds {
+    every _, index in result { index < names.size }
+  }
+
   var indexes = Map<Text, Size>()
   for index, name in names {
     if indexes.put(name, index) is not none { fail :repeated_name(name) }
