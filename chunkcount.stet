@@ -4,6 +4,8 @@ pub module
 
 import ./core/machine
 import ./core/range
+import ./core/refusal
+import ./core/summary
 import ./core/tables
 
 pub type Position = range.Position
@@ -16,3 +18,6 @@ pub type Symbols = tables.Symbols
 pub type Action = tables.Action
 pub type TableError = tables.TableError
 pub type Machine = machine.Machine
+
+pub type Summary = summary.Summary
+pub type Refusal = refusal.Refusal

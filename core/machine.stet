@@ -1,5 +1,7 @@
 // Checks a table, and turns its names into indexes.
 
+import json
+import sha256
 import ./spans { Edge }
 import ./tables { Action, Row, Table, TableError }
 
@@ -15,13 +17,19 @@ pub type Machine {
   row_for: List<[Size; 256]>,
   // What the end of the stream does in each state.
   internal readonly endings: List<Changes>,
+  internal readonly signature: Signature,
 }
+  claim @signature.states == @states.size
+  claim @signature.counters == @counters.size and @signature.spans == @spans.size
   // Every state has a step for every symbol, which leads to another of the states.
   claim @start < @states.size and @row_for.size == @states.size and @endings.size == @states.size
   claim every rows in @row_for {
     every row in rows { row < @steps.size }
   }
   claim every step in @steps { step.next < @states.size }
+
+// Tells one table from another by a hash, and says how large its summaries are.
+internal data Signature { digest: [u8; 32], states: Size, counters: Size, spans: Size }
 
 internal data Step { next: Size, changes: Changes }
 
@@ -54,7 +62,23 @@ pub fn Machine.new(source: Table) -> Machine fails TableError {
 
   endings = last_actions.map(actions => names.changes(actions))
 
-  Machine { states, counters: source.counters, spans: source.spans, start, steps, row_for, endings }
+  signature = Signature {
+    digest: sha256.sha256(json.encode(source)),
+    states: states.size,
+    counters: source.counters.size,
+    spans: source.spans.size,
+  }
+
+  Machine {
+    states,
+    counters: source.counters,
+    spans: source.spans,
+    start,
+    steps,
+    row_for,
+    endings,
+    signature,
+  }
 }
 
 internal fn Machine.step(self, state: Size, symbol: u8) -> read Step {

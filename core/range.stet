@@ -13,3 +13,19 @@ pub fn Range.size(self) -> Int { @end - @start }
 pub Range is Shown {
   fn text(self) -> Text { "{@start}..{@end}" }
 }
+
+pub fn Range.is_empty(self) -> Bool { @end <= @start }
+
+pub fn Range.has(self, position: Int) -> Bool { @start <= position < @end }
+
+// The symbols that are in both ranges, if there are any.
+internal fn Range.overlap(self, other: Range) -> Range? {
+  claim every at: Position {
+    (result is some(both) and both.has(at)) == (@has(at) and other.has(at))
+  }
+
+  claim if result is some(both) { @has(both.start) and other.has(both.start) }
+
+  common = Range { start: max(@start, other.start), end: min(@end, other.end) }
+  if common.is_empty() { none } else { common }
+}

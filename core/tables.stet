@@ -1,6 +1,8 @@
 // How a user describes a counting state machine.
 
-pub data Table {
+import json { Json }
+
+pub data Table is Json {
   // The state before the stream's first symbol.
   start: Text,
   // The names that actions may use. Listing them lets a misspelled one be refused.
