@@ -7,6 +7,7 @@ import ./core/range
 import ./core/refusal
 import ./core/summary
 import ./core/tables
+import ./core/tally
 
 pub type Position = range.Position
 pub type Range = range.Range
@@ -21,3 +22,4 @@ pub type Machine = machine.Machine
 
 pub type Summary = summary.Summary
 pub type Refusal = refusal.Refusal
+pub type Tally = tally.Tally

@@ -1,0 +1,126 @@
+// Keeps one summary for each unbroken range of a stream that has arrived.
+
+import sorted { SortedMap }
+import ./machine { Machine, Signature }
+import ./range { Position, Range }
+import ./refusal { Refusal }
+import ./summary { Summary }
+
+internal type Pieces { internal readonly signature: Signature, by_start: SortedMap<Int, Summary> }
+  claim @by_start.is_valid()
+  claim every piece in @by_start.entries() {
+    piece.key == piece.value.range.start
+      and piece.key < piece.value.range.end
+      and piece.value.signature == @signature
+  }
+  // Neighbors have been joined, so there's a gap between any two pieces.
+  claim every left in @by_start.entries() {
+    every right in @by_start.entries() {
+      if left.key < right.key { left.value.range.end < right.key }
+    }
+  }
+
+internal spec fn Pieces.covers(self, at: Position) -> Bool {
+  any piece in @by_start.entries() { piece.value.range.has(at) }
+}
+
+internal spec fn Pieces.describes(self, machine: Machine, stream: [u8]) -> Bool {
+  every piece in @by_start.entries() { piece.value.describes(machine, stream) }
+}
+
+internal fn Pieces.new(signature: Signature) -> Pieces {
+  Pieces { signature, by_start: SortedMap.new() }
+}
+
+// Adds a summary, and joins it to the pieces on either side.
+internal fn Pieces.add(edit self, summary: Summary) fails Refusal {
+  require summary.signature == @signature, not summary.range.is_empty()
+  claim @signature == old @signature
+  claim fails == any at: Position { summary.range.has(at) and (old self).covers(at) }
+  claim if fails { identical(self, old self) }
+  claim if succeeds {
+    every at: Position {
+      @covers(at) == ((old self).covers(at) or summary.range.has(at))
+    }
+  }
+
+  claim every machine: Machine {
+    every stream: List<u8> {
+      if (old self).describes(machine, stream) and summary.describes(machine, stream) {
+        @describes(machine, stream)
+      }
+    }
+  }
+
+  // If any piece overlaps the summary, the last one that starts before its end does.
+  var joined = match @last_before(summary.range.end) {
+    some(left) if left.range.overlap(summary.range) is some(both) => {
+      prove summary.range.has(both.start) and @covers(both.start)
+      fail :overlap(both)
+    }
+    some(left) if left.range.end == summary.range.start => left.then(summary)
+    else => summary
+  }
+
+  if @by_start.remove(summary.range.end) is some(right) { joined = joined.then(right) }
+  _ = @by_start.put(joined.range.start, joined)
+}
+
+fn Pieces.last_before(self, at: Position) -> read Summary? {
+  claim if result is some(found) {
+    found.range.start < at and any piece in @by_start.entries() { piece.value == found }
+  }
+
+  claim every piece in @by_start.entries() {
+    if piece.key < at { result is some(found) and piece.key <= found.range.start }
+  }
+
+  var earlier = @by_start.iter().less_than(at).descending()
+  (try earlier.next()).value
+}
+
+// Where the last piece ends, or 0 if there are none.
+internal fn Pieces.end(self) -> Position {
+  claim result == 0 or @covers(result - 1)
+  claim every at: Position {
+    if @covers(at) { at < result }
+  }
+
+  @by_start.last()?.value.range.end else 0
+}
+
+// The ranges up to `end` that no piece covers.
+internal fn Pieces.gaps(self, end: Position) -> List<Range> {
+  proved require every at: Position {
+    if @covers(at) { at < end }
+  }
+
+  claim every at: Position {
+    (any gap in result { gap.has(at) }) == (at < end and not @covers(at))
+  }
+
+  claim every gap in result { not gap.is_empty() }
+
+  spec all = @by_start.entries()
+  prove every piece in all {
+    @covers(piece.value.range.end - 1) and piece.value.range.end <= end
+  }
+
+  var gaps = List<Range>(), reached: Position = 0
+  for piece in @by_start.iter() {
+    spec done = all.size - _rest.entries().size
+
+    invariant 0 <= done and _rest.entries() == all[done..]
+    invariant reached == if done == 0 { 0 } else { all[done - 1].value.range.end }
+    invariant every at: Position {
+      (any gap in gaps { gap.has(at) }) == (at < reached and not @covers(at))
+    }
+
+    range = piece.value.range
+    if reached < range.start { gaps.push(Range { start: reached, end: range.start }) }
+    reached = range.end
+  }
+
+  if reached < end { gaps.push(Range { start: reached, end }) }
+  gaps
+}

@@ -1,0 +1,85 @@
+// Gathers the summaries of one stream, in whatever order they arrive.
+
+import ./machine { Machine }
+import ./pieces { Pieces }
+import ./range { Position, Range }
+import ./refusal { Refusal }
+import ./summary { Summary }
+
+pub type Tally {
+  pub readonly machine: Machine,
+  // The number of symbols in the whole stream, once that's known.
+  pub readonly length: Position?,
+  pieces: Pieces,
+}
+  claim @pieces.signature == @machine.signature
+  claim if @length is some(length) {
+    every at: Position {
+      if @pieces.covers(at) { at < length }
+    }
+  }
+
+// Whether a chunk that has this symbol in it has been accepted.
+pub spec fn Tally.covers(self, at: Position) -> Bool { @pieces.covers(at) }
+
+// Whether all that has been accepted agrees with this stream.
+pub spec fn Tally.describes(self, stream: [u8]) -> Bool { @pieces.describes(@machine, stream) }
+
+// If the stream's length isn't known yet, leave it out and call `set_length` later.
+pub fn Tally.new(machine: Machine, length: Position? = none) -> Tally {
+  claim result.machine == machine and result.length == length
+  claim every at: Position { not result.covers(at) }
+  claim every stream: List<u8> { result.describes(stream) }
+
+  Tally { machine, length, pieces: Pieces(machine.signature) }
+}
+
+// Adds a summary, and joins it to any neighbors that have arrived. An empty one changes nothing,
+// even past the end, which is where a reader that has run out of input makes one.
+pub fn Tally.add(edit self, summary: Summary) fails Refusal {
+  spec chunk = summary.range
+
+  // A chunk is refused if it overlaps, is past the end or is another table's, and only then.
+  claim fails
+    == (summary.signature != @machine.signature
+      or (@length is some(length) and not chunk.is_empty() and chunk.end > length)
+      or any at: Position { chunk.has(at) and (old self).covers(at) })
+
+  claim if fails { identical(self, old self) }
+  claim @machine == old @machine and @length == old @length
+  claim if succeeds {
+    every at: Position { @covers(at) == ((old self).covers(at) or chunk.has(at)) }
+  }
+
+  claim every stream: List<u8> {
+    if (old self).describes(stream) and summary.describes(@machine, stream) { @describes(stream) }
+  }
+
+  if summary.signature != @machine.signature { fail :other_machine }
+  if summary.range.is_empty() { return }
+  if @length is some(length) and summary.range.end > length { fail :past_end(length) }
+  @pieces.add(summary)
+}
+
+// Says where the stream ends. That can't change later, or a final report could turn out wrong.
+pub fn Tally.set_length(edit self, length: Position) fails Refusal {
+  claim fails
+    == ((old @length is some(known) and known != length)
+      or any at: Position { at >= length and @covers(at) })
+  claim identical(@pieces, old @pieces) and @machine == old @machine
+  claim @length == if succeeds { some(length) } else { old @length }
+
+  if @length is some(known) and known != length { fail :other_length(known) }
+  if @pieces.end() > length { fail :past_end(length) }
+  @length = length
+}
+
+// The ranges that no chunk has covered yet, in order. While the stream's length is unknown, these
+// are just the gaps before the furthest chunk.
+pub fn Tally.missing(self) -> List<Range> {
+  claim every at: Position {
+    (any gap in result { gap.has(at) }) == (at < (@length else @pieces.end()) and not @covers(at))
+  }
+
+  @pieces.gaps(@length else @pieces.end())
+}

@@ -1,0 +1,65 @@
+import ../tests/samples
+
+const text = "one three a seventeen"
+
+fn words(length: Position? = none) -> Tally { Tally(Machine(samples.words()), length) }
+
+fn chunk(start: Size, end: Size) -> Summary {
+  Summary.of(Machine(samples.words()), start, text[start..end])
+}
+
+test "the missing ranges shrink as chunks arrive" {
+  var tally = words(21)
+  expect "{tally.missing()}" == "[0..21]"
+  tally.add(chunk(5, 8))
+  tally.add(chunk(12, 15))
+  expect "{tally.missing()}" == "[0..5, 8..12, 15..21]"
+  tally.add(chunk(8, 12))
+  tally.add(chunk(15, 21))
+  expect "{tally.missing()}" == "[0..5]"
+  tally.add(chunk(0, 5))
+  expect tally.missing().is_empty()
+}
+
+test "a chunk is refused just when it shares a symbol with an earlier one" {
+  var tally = words(21)
+  tally.add(chunk(2, 4))
+  tally.add(chunk(6, 8))
+  start = each(0..10)
+  end = each(start + 1..=10)
+  if [2, 3, 6, 7].any(taken => start <= taken < end) {
+    expect tally.add(chunk(start, end)) fails :overlap(_)
+    expect "{tally.missing()}" == "[0..2, 4..6, 8..21]"
+  } else {
+    tally.add(chunk(start, end))
+  }
+}
+
+test "a chunk can't reach past the end, whichever is given first" {
+  var early = words(10)
+  expect early.add(chunk(8, 11)) fails :past_end(10)
+
+  var late = words()
+  late.add(chunk(8, 11))
+  expect late.set_length(10) fails :past_end(10)
+  expect late.length is none and "{late.missing()}" == "[0..8]"
+}
+
+test "the length can be repeated, but not changed" {
+  var tally = words(10)
+  tally.set_length(10)
+  expect tally.set_length(each(9, 11)) fails :other_length(10)
+}
+
+test "an empty chunk is accepted anywhere" {
+  var tally = words(10)
+  tally.add(chunk(2, 6))
+  at = each(0..=12)
+  tally.add(chunk(at, at))
+  expect "{tally.missing()}" == "[0..2, 6..10]"
+}
+
+test "another table's summary is refused" {
+  var tally = Tally(Machine(samples.quotes()))
+  expect tally.add(chunk(0, 3)) fails :other_machine
+}
