@@ -5,6 +5,7 @@ pub module
 import ./core/machine
 import ./core/range
 import ./core/refusal
+import ./core/results
 import ./core/summary
 import ./core/tables
 import ./core/tally
@@ -23,3 +24,7 @@ pub type Machine = machine.Machine
 pub type Summary = summary.Summary
 pub type Refusal = refusal.Refusal
 pub type Tally = tally.Tally
+
+pub type Report = tally.Report
+pub type Partial = tally.Partial
+pub type Results = results.Results

@@ -21,12 +21,19 @@ pub type Machine {
 }
   claim @signature.states == @states.size
   claim @signature.counters == @counters.size and @signature.spans == @spans.size
+  claim are_distinct(@counters) and are_distinct(@spans)
   // Every state has a step for every symbol, which leads to another of the states.
   claim @start < @states.size and @row_for.size == @states.size and @endings.size == @states.size
   claim every rows in @row_for {
     every row in rows { row < @steps.size }
   }
   claim every step in @steps { step.next < @states.size }
+
+internal spec fn are_distinct(names: [Text]) -> Bool {
+  every j in 0..names.size {
+    every i in 0..j { names[i] != names[j] }
+  }
+}
 
 // Tells one table from another by a hash, and says how large its summaries are.
 internal data Signature { digest: [u8; 32], states: Size, counters: Size, spans: Size }
@@ -105,6 +112,7 @@ fn choose_rows(state: Str, rows: [Row], candidates: [Size]) -> [Size; 256] fails
 type Names { states: Map<Text, Size>, counters: Map<Text, Size>, spans: Map<Text, Size> }
 
 fn numbered(names: [Text]) -> Map<Text, Size> fails TableError {
+  claim if succeeds { are_distinct(names) }
   claim if succeeds {
     every _, index in result { index < names.size }
   }

@@ -79,6 +79,16 @@ fn Pieces.last_before(self, at: Position) -> read Summary? {
   (try earlier.next()).value
 }
 
+// The summary of all that comes before the first gap, unless the stream starts with one.
+internal fn Pieces.prefix(self) -> read Summary? {
+  claim not @covers(result?.range.end else 0)
+  claim if result is some(first) {
+    first.range.start == 0 and any piece in @by_start.entries() { piece.value == first }
+  }
+
+  @by_start.get(0)
+}
+
 // Where the last piece ends, or 0 if there are none.
 internal fn Pieces.end(self) -> Position {
   claim result == 0 or @covers(result - 1)

@@ -1,9 +1,11 @@
 // Gathers the summaries of one stream, in whatever order they arrive.
 
+import ./effect { Effect }
 import ./machine { Machine }
 import ./pieces { Pieces }
 import ./range { Position, Range }
 import ./refusal { Refusal }
+import ./results { Results }
 import ./summary { Summary }
 
 pub type Tally {
@@ -18,6 +20,13 @@ pub type Tally {
       if @pieces.covers(at) { at < length }
     }
   }
+
+// Results are final only if the stream's length is known, and chunks cover all of it.
+pub type Report = final(Results) | partial(Partial)
+
+// `so_far` is exact for the first `counted` symbols. It leaves out the chunks after a gap, since
+// the state that they start in isn't known, and a span that's open, since it may yet be discarded.
+pub data Partial { counted: Position, so_far: Results, missing: List<Range> }
 
 // Whether a chunk that has this symbol in it has been accepted.
 pub spec fn Tally.covers(self, at: Position) -> Bool { @pieces.covers(at) }
@@ -82,4 +91,39 @@ pub fn Tally.missing(self) -> List<Range> {
   }
 
   @pieces.gaps(@length else @pieces.end())
+}
+
+pub fn Tally.report(self) -> Report {
+  claim (result is :final(_))
+    == (@length is some(length) and every at: Position {
+      if at < length { @covers(at) }
+    })
+
+  claim if result is :partial(partial) {
+    partial.missing == @missing() and not @covers(partial.counted) and every at: Position {
+      if at < partial.counted { @covers(at) }
+    }
+  }
+
+  // Whatever order the chunks came in, the results are those of one sequential pass.
+  claim every stream: List<u8> {
+    if @describes(stream) and @length == stream.size and result is :final(results) {
+      results.are_final(@machine, stream)
+    }
+  }
+
+  claim every stream: List<u8> {
+    if @describes(stream) and result is :partial(partial) {
+      partial.counted <= stream.size
+        and partial.so_far.are_so_far(@machine, stream[..partial.counted])
+    }
+  }
+
+  (counted, effect) = match @pieces.prefix() {
+    some(prefix) => (prefix.range.end, prefix.effects[@machine.start])
+    none => (0, Effect.of(@machine, @machine.start, 0, []))
+  }
+
+  if @length == counted { return :final(Results.at_end(@machine, effect, counted)) }
+  :partial(Partial { counted, so_far: Results.of(@machine, effect), missing: @missing() })
 }

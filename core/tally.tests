@@ -63,3 +63,54 @@ test "another table's summary is refused" {
   var tally = Tally(Machine(samples.quotes()))
   expect tally.add(chunk(0, 3)) fails :other_machine
 }
+
+test "a report counts up to the first gap, and is final once there's none" {
+  var tally = words(21)
+  tally.add(chunk(14, 21))
+  expect tally.report() is :partial(nothing) and nothing.so_far.totals["words"] == 0
+
+  tally.add(chunk(0, 8))
+  :partial(partial) = tally.report() else panic("8..14 is missing")
+  expect partial.counted == 8 and "{partial.missing}" == "[8..14]"
+  expect partial.so_far.totals["words"] == 2
+  expect partial.so_far.longest["word"] == Range { start: 0, end: 3 }
+
+  tally.add(chunk(8, 14))
+  :final(results) = tally.report() else panic("nothing is missing")
+  expect results.totals["words"] == 4 and results.state == "word"
+  expect results.longest["word"] == Range { start: 12, end: 21 }
+}
+
+test "nothing is final until the length is known" {
+  var tally = words()
+  length = each(0, 21)
+  tally.add(chunk(0, length))
+  expect tally.report() is :partial(_)
+  tally.set_length(length)
+  expect tally.report() is :final(_)
+}
+
+test "an ending runs once, and only when the stream is complete" {
+  machine = Machine(samples.quotes())
+  var tally = Tally(machine)
+  tally.add(Summary.of(machine, 0, `"a" "never closed`))
+  expect tally.report() is :partial(partial) and partial.so_far.totals["unclosed"] == 0
+
+  tally.set_length(17)
+  for _ in 0..2 {
+    :final(results) = tally.report() else panic("nothing is missing")
+    expect results.totals["quotes"] == 1 and results.totals["unclosed"] == 1
+    expect results.longest["quote"] == Range { start: 1, end: 2 }
+  }
+}
+
+test "a total can be larger than an Int" {
+  var heavy = samples.words()
+  heavy.rows[1].actions = [:add("words", Int.max_value())]
+  machine = Machine(heavy)
+  var tally = Tally(machine, text.size)
+  tally.add(Summary.of(machine, 0, text))
+  :final(results) = tally.report() else panic("nothing is missing")
+  expect results.totals["words"] == 4 * i128(Int.max_value())
+  expect results.longest["word"] is none
+}

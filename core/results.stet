@@ -1,0 +1,117 @@
+// Gives the effect of a stream back to the user, under the table's own names.
+
+import ./effect { Effect }
+import ./machine { Machine, are_distinct }
+import ./pass { added, count_in, marked, marks_in, state_after }
+import ./range { Position, Range, max_position }
+import ./spans { Mark, Track, longest_span, track_finds_longest, track_of, tracks_join }
+
+pub data Results {
+  // The state that the machine reached.
+  state: Text,
+  totals: Map<Text, i128>,
+  // The longest span of each kind, or none if there wasn't one. The earliest wins a tie.
+  longest: Map<Text, Range?>,
+}
+
+// Whether these are the results of one pass over the first symbols of a stream.
+pub spec fn Results.are_so_far(self, machine: Machine, symbols: [u8]) -> Bool {
+  from = machine.start
+  symbols.size <= max_position
+    and @state == machine.states[state_after(machine, from, symbols)]
+    and (every counter, name in machine.counters {
+      @totals.get(name) is some(total) and total == count_in(machine, from, symbols, counter)
+    })
+    and every span, name in machine.spans {
+      @longest.get(name) is some(longest)
+        and longest == longest_span(marks_in(machine, from, 0, symbols, span))
+    }
+}
+
+// Whether these are the results of one pass over a whole stream, followed by its last state's
+// ending, and then by closing every span.
+pub spec fn Results.are_final(self, machine: Machine, stream: [u8]) -> Bool {
+  (from, end) = (machine.start, stream.size)
+  state = state_after(machine, from, stream)
+  ending = machine.endings[state]
+  end <= max_position
+    and @state == machine.states[state]
+    and (every counter, name in machine.counters {
+      @totals.get(name) is some(total)
+        and total == count_in(machine, from, stream, counter) + added(ending, counter)
+    })
+    and every span, name in machine.spans {
+      marks = marks_in(machine, from, 0, stream, span) + marked(ending.edges, end, end, span)
+      @longest.get(name) is some(longest)
+        and longest == longest_span(marks + [Mark { edge: :close, at: end }])
+    }
+}
+
+internal fn Results.of(machine: Machine, effect: Effect) -> Results {
+  require effect.state < machine.states.size
+  require effect.counts.size == machine.counters.size, effect.tracks.size == machine.spans.size
+  claim every symbols: List<u8> {
+    if effect.is_pass(machine, machine.start, 0, symbols) { result.are_so_far(machine, symbols) }
+  } by {
+    prove every span, track in effect.tracks {
+      track.longest() == longest_span(marks_in(machine, machine.start, 0, symbols, span))
+    } by {
+      track_finds_longest(marks_in(machine, machine.start, 0, symbols, span))
+    }
+  }
+
+  Results {
+    state: machine.states[effect.state],
+    totals: named(machine.counters, effect.counts),
+    longest: named(machine.spans, effect.tracks.map(track => track.longest())),
+  }
+}
+
+// The results of a stream that has had this effect, and ends at `end`.
+internal fn Results.at_end(machine: Machine, effect: Effect, end: Position) -> Results {
+  require effect.state < machine.states.size
+  require effect.counts.size == machine.counters.size, effect.tracks.size == machine.spans.size
+  claim every stream: List<u8> {
+    if stream.size == end and effect.is_pass(machine, machine.start, 0, stream) {
+      result.are_final(machine, stream)
+    }
+  } by {
+    prove every span, name in machine.spans {
+      marks = marks_in(machine, machine.start, 0, stream, span)
+        + marked(machine.endings[effect.state].edges, end, end, span)
+      result.longest.get(name) is some(longest)
+        and longest == longest_span(marks + [Mark { edge: :close, at: end }])
+    } by {
+      closing_finds_longest(
+        marks_in(machine, machine.start, 0, stream, span),
+        marked(machine.endings[effect.state].edges, end, end, span),
+        Mark { edge: :close, at: end },
+      )
+    }
+  }
+
+  var ended = copy effect
+  ended.apply(machine.endings[effect.state], end, end)
+  for edit track in ended.tracks { track = track.then(Track.of(Mark { edge: :close, at: end })) }
+  Results.of(machine, ended)
+}
+
+proof fn closing_finds_longest(marks: [Mark], ending: [Mark], close: Mark) {
+  claim track_of(marks).then(track_of(ending)).then(Track.of(close)).longest()
+    == longest_span(marks + ending + [close])
+
+  tracks_join(marks, ending)
+  track_finds_longest(marks + ending + [close])
+}
+
+fn named<T: Plain>(names: [Text], values: [T]) -> Map<Text, T> {
+  require names.size == values.size
+  proved require are_distinct(names)
+  claim every index, name in names {
+    result.get(name) is some(value) and identical(value, values[index])
+  }
+
+  var by_name = Map<Text, T>()
+  for index, name in names { by_name[name] = values[index] }
+  by_name
+}
