@@ -20,6 +20,8 @@ pub type Summary {
       and effect.tracks.size == @signature.spans
   }
 
+pub Summary is Equal
+
 // Whether this says what one pass over its range of the stream would do, from every state.
 pub spec fn Summary.describes(self, machine: Machine, stream: [u8]) -> Bool {
   @signature == machine.signature and @range.end <= stream.size and every from, effect in @effects {

@@ -1,0 +1,120 @@
+// Compares the package with the plain pass, on random tables, streams, cuts and orders.
+
+import chunkcount {
+  Action, Ending, Machine, Partial, Range, Report, Row, Summary, Symbols, Table, Tally,
+}
+import random { Rng }
+import ./model { one_pass }
+
+fn any_actions(edit rng: Rng) -> List<Action> {
+  List.filled_by(rng.below(4), _ => {
+    name = if rng.below(2) == 0 { "x" } else { "y" }
+    match rng.below(8) {
+      0 | 1 => Action.open(name)
+      2 => :open_after(name)
+      3 => :close(name)
+      4 => :close_after(name)
+      5 => :discard(name)
+      else => :add(name, rng.below(21) - 10)
+    }
+  })
+}
+
+fn any_table(edit rng: Rng) -> Table {
+  states = 1 + rng.below(5)
+  var rows = List<Row>(), endings = List<Ending>()
+  for on in [Symbols.one_of([0, 3]), :between(2, 4), :other] {
+    for from in 0..states {
+      to = rng.below(states)
+      rows.push(Row { from: "{from}", on, to: "{to}", actions: any_actions(edit rng) })
+    }
+  }
+
+  for state in 0..states {
+    endings.push(Ending { state: "{state}", actions: any_actions(edit rng) })
+  }
+
+  Table { start: "{rng.below(states)}", counters: ["x", "y"], spans: ["y", "x"], rows, endings }
+}
+
+// Some symbols come in long runs, so that spans cross many chunks.
+fn any_stream(edit rng: Rng) -> List<u8> {
+  var stream = List<u8>()
+  for _ in 0..rng.below(30) {
+    run = if rng.below(8) == 0 { rng.below(60) } else { 1 }
+    stream.grow_by(run, u8(rng.below(6)))
+  }
+
+  stream
+}
+
+// Cuts the stream into chunks, of which some may be empty.
+fn any_chunks(edit rng: Rng, machine: Machine, stream: [u8]) -> List<Summary> {
+  cuts = (
+    List.filled_by(rng.below(10), _ => Int(rng.below(stream.size + 1))) + [0, stream.size]
+  ).sorted()
+  List.filled_by(cuts.size - 1, i => Summary.of(machine, cuts[i], stream[cuts[i]..cuts[i + 1]]))
+}
+
+fn expected_report(source: Table, stream: [u8], has_arrived: [Bool]) -> Report {
+  counted = has_arrived.find(false) else return :final(one_pass(source, stream, is_whole: true))
+  var missing = List<Range>(), start = 0
+  for run in has_arrived.chunks_by(each => each) {
+    if not run[0] { missing.push(Range { start, end: start + run.size }) }
+    start += run.size
+  }
+
+  :partial(Partial {
+    counted,
+    so_far: one_pass(source, stream[..counted], is_whole: false),
+    missing,
+  })
+}
+
+test "joining neighbors in any grouping gives the results of one pass" (seed: u64) {
+  var rng = random.new(seed)
+  source = any_table(edit rng)
+  stream = any_stream(edit rng)
+  machine = Machine(source)
+  var parts = any_chunks(edit rng, machine, stream)
+  while parts.size > 1 {
+    at = rng.below(parts.size - 1)
+    right = parts.remove(at + 1)
+    parts[at] = parts[at].join(right)
+  }
+
+  expect parts[0] == Summary.of(machine, 0, stream)
+  var tally = Tally(machine, stream.size)
+  tally.add(parts[0])
+  expect tally.report() == :final(one_pass(source, stream, is_whole: true))
+}
+
+test "every report is right as the chunks of two readers arrive in any order" (seed: u64) {
+  var rng = random.new(seed)
+  source = any_table(edit rng)
+  stream = any_stream(edit rng)
+  machine = Machine(source)
+  var chunks = any_chunks(edit rng, machine, stream)
+  chunks.append(any_chunks(edit rng, machine, stream))
+  rng.shuffle(edit chunks)
+
+  var tally = Tally(machine, stream.size), has_arrived = List.filled(stream.size, false)
+  for chunk in chunks {
+    Range { start, end } = chunk.range
+    if has_arrived[start..end].has(true) {
+      expect tally.add(chunk) fails :overlap(_)
+    } else {
+      tally.add(chunk)
+      has_arrived[start..end].fill(true)
+    }
+
+    expect tally.report() == expected_report(source, stream, has_arrived)
+  }
+}
+
+test "any table is either refused or runs as it's written" (source: Table, stream: List<u8>) {
+  machine = Machine(source) catch _ { return }
+  var tally = Tally(machine, stream.size)
+  tally.add(Summary.of(machine, 0, stream))
+  expect tally.report() == :final(one_pass(source, stream, is_whole: true))
+}
