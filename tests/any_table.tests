@@ -112,9 +112,24 @@ test "every report is right as the chunks of two readers arrive in any order" (s
   }
 }
 
-test "any table is either refused or runs as it's written" (source: Table, stream: List<u8>) {
-  machine = Machine(source) catch _ { return }
-  var tally = Tally(machine, stream.size)
-  tally.add(Summary.of(machine, 0, stream))
-  expect tally.report() == :final(one_pass(source, stream, is_whole: true))
+test "any rows run as they're written, unless one can never match" (sets: List<Symbols>) {
+  rows = List.filled_by(sets.size + 1, index => Row {
+    from: "only",
+    on: sets.get(index) else Symbols.other,
+    to: "only",
+    actions: [:add("{index}", 1)],
+  })
+
+  source = Table { start: "only", counters: List.filled_by(rows.size, index => "{index}"), rows }
+  every_symbol = List.filled_by(256, code => u8(code))
+  expected = one_pass(source, every_symbol, is_whole: true)
+  if expected.totals.values().find(0) is some(unused) {
+    expect Machine(source) fails :unused_row(index) and index == unused
+    return
+  }
+
+  machine = Machine(source)
+  var tally = Tally(machine, 256)
+  tally.add(Summary.of(machine, 0, every_symbol))
+  expect tally.report() == :final(expected)
 }
