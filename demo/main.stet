@@ -1,0 +1,84 @@
+// Counts the records and fields of a CSV file, whose chunks are read on several cores. A quoted
+// field may hold commas and line breaks, so no chunk can tell by itself where its records begin.
+
+import chunkcount { Action, Ending, Machine, Results, Row, Summary, Table, Tally }
+import cores
+import io
+
+const default_chunk_size = 1 << 20
+
+fn csv_table() -> Table {
+  begin: List<Action> = [:add("records", 1), :add("fields", 1), :open("record")]
+  next_field: List<Action> = [:add("fields", 1)]
+  Table {
+    start: "between",
+    counters: ["records", "fields", "unclosed quotes"],
+    spans: ["record"],
+    rows: [
+      Row { from: "between", on: :one_of("\r\n"), to: "between" },
+      Row { from: "between", on: :one_of(`"`), to: "quoted", actions: begin },
+      Row { from: "between", on: :one_of(","), to: "plain", actions: begin + next_field },
+      Row { from: "between", on: :other, to: "plain", actions: begin },
+      Row { from: "plain", on: :one_of("\r\n"), to: "between", actions: [:close("record")] },
+      Row { from: "plain", on: :one_of(`"`), to: "quoted" },
+      Row { from: "plain", on: :one_of(","), to: "plain", actions: next_field },
+      Row { from: "plain", on: :other, to: "plain" },
+      // A doubled quote mark leaves this state and comes straight back.
+      Row { from: "quoted", on: :one_of(`"`), to: "plain" },
+      Row { from: "quoted", on: :other, to: "quoted" },
+    ],
+    endings: [Ending { state: "quoted", actions: [:add("unclosed quotes", 1)] }],
+  }
+}
+
+fn tally_file(path: Path, chunk_size: Int) -> Tally {
+  require chunk_size > 0
+
+  machine = Machine(csv_table())
+  length = io.open(path).size()
+  starts = List.filled_by(length.ceil_div(chunk_size), index => index * chunk_size)
+  cores.fold(
+    starts,
+    :any_order,
+    Tally(machine, length),
+    start => summarize(machine, path, start, min(chunk_size, length - start)),
+    (edit tally, summary) => tally.add(summary),
+  )
+}
+
+// If the file has shrunk, this summarizes less than was asked for, and the tally reports the gap.
+fn summarize(machine: Machine, path: Path, start: Size, size: Size) -> Summary {
+  var buffer = List.filled(size, u8(0))
+  filled = io.open(path).read_at(start, edit buffer)
+  Summary.of(machine, start, buffer[..filled])
+}
+
+fn print_results(results: Results) {
+  for name, total in results.totals { Console.print("{name}: {total}") }
+  if results.longest["record"] is some(record) {
+    Console.print("longest record: {record.size()} bytes, at {record}")
+  }
+}
+
+fn usage() -> u8 {
+  Log.line("usage: demo FILE [CHUNK_SIZE]")
+  2
+}
+
+fn main() -> u8 {
+  tally = match Env.args() {
+    [path] => tally_file("{path}", default_chunk_size)
+    [path, size] if size.to_int() is some(bytes) and bytes > 0 => tally_file("{path}", bytes)
+    else => return usage()
+  }
+
+  match tally.report() {
+    :final(results) => print_results(results)
+    :partial(partial) => {
+      Log.line("the file shrank as it was read, so {partial.missing} is missing")
+      return 1
+    }
+  }
+
+  0
+}
