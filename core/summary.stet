@@ -4,6 +4,7 @@ import ./effect { Effect, passes_join }
 import ./machine { Machine, Signature }
 import ./range { Position, Range, max_position }
 import ./refusal { Refusal }
+import ./scan { are_passes, from_every_state }
 
 // What one range of a stream does to a machine. Its size doesn't depend on the range's.
 pub type Summary {
@@ -24,9 +25,9 @@ pub Summary is Equal
 
 // Whether this says what one pass over its range of the stream would do, from every state.
 pub spec fn Summary.describes(self, machine: Machine, stream: [u8]) -> Bool {
-  @signature == machine.signature and @range.end <= stream.size and every from, effect in @effects {
-    effect.is_pass(machine, from, @range.start, stream[@range.start..@range.end])
-  }
+  @signature == machine.signature
+    and @range.end <= stream.size
+    and are_passes(@effects, machine, @range.start, stream[@range.start..@range.end])
 }
 
 // Summarizes a chunk whose first symbol is at `start` in the stream. For a stream of something
@@ -46,7 +47,7 @@ pub fn Summary.of(machine: Machine, start: Int, symbols: [u8]) -> Summary fails 
   Summary {
     range: Range { start, end: start + symbols.size },
     signature: machine.signature,
-    effects: List.filled_by(machine.states.size, from => Effect.of(machine, from, start, symbols)),
+    effects: from_every_state(machine, start, symbols),
   }
 }
 
