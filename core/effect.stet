@@ -1,7 +1,7 @@
 // What a stretch of symbols does to a machine that enters it in one particular state.
 
-import ./machine { Changes, Machine }
-import ./pass { added, count_in, marked, marks_in, state_after }
+import ./machine { Changes, Machine, added }
+import ./pass { count_in, marked, marks_in, state_after }
 import ./range { Position, max_position }
 import ./spans { Mark, Track, track_of, tracks_join }
 
@@ -65,7 +65,7 @@ internal inline fn Effect.apply(edit self, changes: Changes, before: Position, a
     and @counts.size == old @counts.size
     and @tracks.size == old @tracks.size
   claim every counter, count in @counts {
-    count == (old @counts)[counter] + added(changes, counter)
+    count == (old @counts)[counter] + added(changes.adds, counter)
   }
 
   claim every span, track in @tracks {

@@ -40,10 +40,19 @@ internal data Signature { digest: [u8; 32], states: Size, counters: Size, spans:
 
 internal data Step { next: Size, changes: Changes }
 
-// No counter is added to twice, and the edges are in the order that they happen.
-internal data Changes { adds: List<Add>, edges: List<SpanEdge> }
+// The most that one step can move a counter by, in either direction.
+internal const max_amount: i128 = 1 << 63
+
+// The edges are in the order that they happen.
+internal type Changes { internal readonly adds: List<Add>, internal readonly edges: List<SpanEdge> }
+  claim every counter: Size { -max_amount <= added(@adds, counter) <= max_amount }
+
 internal data Add { counter: Size, amount: Int }
 internal data SpanEdge { span: Size, edge: Edge, is_after: Bool }
+
+internal spec fn added(adds: [Add], counter: Int) -> Int {
+  adds.sum(add => if add.counter == counter { add.amount } else { 0 })
+}
 
 pub fn Machine.new(source: Table) -> Machine fails TableError {
   states = Set.of(source.rows.map(row => row.from)).keys()
@@ -129,16 +138,20 @@ fn Names.state(self, name: Str) -> Size fails TableError {
   @states.get(name) else fail :unknown_state(name)
 }
 
+fn Names.counter(self, name: Str) -> Size fails TableError {
+  @counters.get(name) else fail :unknown_counter(name)
+}
+
 fn Names.span(self, name: Str) -> Size fails TableError {
   @spans.get(name) else fail :unknown_span(name)
 }
 
 fn Names.changes(self, actions: [Action]) -> Changes fails TableError {
-  var amounts = Map<Text, i128>(), edges = List<SpanEdge>()
+  var amounts = List.filled(@counters.size, i128(0)), edges = List<SpanEdge>()
   for action in actions {
     (name, edge, is_after) = match action {
       :add(counter, amount) => {
-        amounts.get_or_insert(counter, 0) += amount
+        amounts[@counter(counter)] += amount
         continue
       }
       :open(span) => (span, Edge.open, false)
@@ -152,10 +165,15 @@ fn Names.changes(self, actions: [Action]) -> Changes fails TableError {
   }
 
   var adds = List<Add>()
-  for name, total in amounts {
-    counter = @counters.get(name) else fail :unknown_counter(name)
-    amount = Int.of(total) else fail :amount_too_large(name)
-    adds.push(Add { counter, amount })
+  for counter, total in amounts {
+    invariant every later: Size {
+      if later >= counter { added(adds, later) == 0 }
+    }
+
+    invariant every each: Size { -max_amount <= added(adds, each) <= max_amount }
+
+    amount = Int.of(total) else fail :amount_too_large(@counters.keys()[counter])
+    if amount != 0 { adds.push(Add { counter, amount }) }
   }
 
   Changes { adds, edges: edges.sorted_by(edge => edge.is_after) }

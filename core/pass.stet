@@ -1,7 +1,7 @@
 // Defines one sequential pass, a symbol at a time. The other modules' claims compare their answers
 // with it, and it never runs.
 
-import ./machine { Changes, Machine, SpanEdge }
+import ./machine { Changes, Machine, SpanEdge, added, max_amount }
 import ./range { Position, max_position }
 import ./spans { Mark }
 
@@ -22,12 +22,13 @@ spec fn last_changes(machine: Machine, from: Size, symbols: [u8]) -> Changes {
 }
 
 // What these symbols add to one counter.
-internal spec fn count_in(machine: Machine, from: Size, symbols: [u8], counter: Int) -> Int {
+internal spec fn count_in(machine: Machine, from: Size, symbols: [u8], counter: Size) -> Int {
   require from < machine.states.size
+  claim -max_amount * symbols.size <= result <= max_amount * symbols.size
 
   if symbols.is_empty() { return 0 }
   count_in(machine, from, symbols[..symbols.size - 1], counter)
-    + added(last_changes(machine, from, symbols), counter)
+    + added(last_changes(machine, from, symbols).adds, counter)
 }
 
 // What these symbols, of which the first is at `start`, do to one kind of span.
@@ -44,10 +45,6 @@ internal spec fn marks_in(
   end = start + symbols.size
   marks_in(machine, from, start, symbols[..symbols.size - 1], span)
     + marked(last_changes(machine, from, symbols).edges, end - 1, end, span)
-}
-
-internal spec fn added(changes: Changes, counter: Int) -> Int {
-  changes.adds.sum(add => if add.counter == counter { add.amount } else { 0 })
 }
 
 internal spec fn marked(edges: [SpanEdge], before: Position, after: Position, span: Int) -> [Mark] {
@@ -74,7 +71,7 @@ internal proof fn count_carries_on(
   from: Size,
   left: [u8],
   right: [u8],
-  counter: Int,
+  counter: Size,
 ) {
   require from < machine.states.size
   claim count_in(machine, from, left + right, counter)

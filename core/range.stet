@@ -1,5 +1,8 @@
 // Places in a stream.
 
+import bytes { Bytes }
+import json { Json }
+
 pub const max_position = 0x7fff_ffff_ffff_ffff
 
 // The number of symbols that come before a place in the stream.
@@ -8,11 +11,13 @@ pub type Position = Int where 0 <= it <= max_position
 // The symbols from start up to end, which isn't included.
 pub data Range { start: Position, end: Position }
 
-pub fn Range.size(self) -> Int { @end - @start }
+pub Range is Bytes, Json
 
 pub Range is Shown {
   fn text(self) -> Text { "{@start}..{@end}" }
 }
+
+pub fn Range.size(self) -> Int { @end - @start }
 
 pub fn Range.is_empty(self) -> Bool { @end <= @start }
 

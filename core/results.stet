@@ -1,8 +1,8 @@
 // Gives the effect of a stream back to the user, under the table's own names.
 
 import ./effect { Effect }
-import ./machine { Machine, are_distinct }
-import ./pass { added, count_in, marked, marks_in, state_after }
+import ./machine { Machine, added, are_distinct }
+import ./pass { count_in, marked, marks_in, state_after }
 import ./range { Position, Range, max_position }
 import ./spans { Mark, Track, longest_span, track_finds_longest, track_of, tracks_join }
 
@@ -38,7 +38,7 @@ pub spec fn Results.are_final(self, machine: Machine, stream: [u8]) -> Bool {
     and @state == machine.states[state]
     and (every counter, name in machine.counters {
       @totals.get(name) is some(total)
-        and total == count_in(machine, from, stream, counter) + added(ending, counter)
+        and total == count_in(machine, from, stream, counter) + added(ending.adds, counter)
     })
     and every span, name in machine.spans {
       marks = marks_in(machine, from, 0, stream, span) + marked(ending.edges, end, end, span)

@@ -1,7 +1,9 @@
 // Summarizes a chunk without knowing what came before it.
 
+import bytes { Bytes }
+import json { Json }
 import ./effect { Effect, passes_join }
-import ./machine { Machine, Signature }
+import ./machine { Machine, Signature, max_amount }
 import ./range { Position, Range, max_position }
 import ./refusal { Refusal }
 import ./scan { are_passes, from_every_state }
@@ -20,8 +22,18 @@ pub type Summary {
       and effect.counts.size == @signature.counters
       and effect.tracks.size == @signature.spans
   }
+  // No count is more than its range could add, so no join overflows.
+  claim every effect in @effects {
+    every count in effect.counts {
+      -max_amount * (@range.end - @range.start) <= count <= max_amount * (@range.end - @range.start)
+    }
+  }
 
 pub Summary is Equal
+
+// A worker can send a summary to another program. A reader refuses one that breaks the claims
+// above.
+pub Summary is Bytes, Json
 
 // Whether this says what one pass over its range of the stream would do, from every state.
 pub spec fn Summary.describes(self, machine: Machine, stream: [u8]) -> Bool {
