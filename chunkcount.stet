@@ -2,6 +2,8 @@
 
 pub module
 
+must only panic explicitly
+
 import ./core/machine
 import ./core/range
 import ./core/refusal

@@ -61,6 +61,7 @@ internal fn Effect.of(machine: Machine, from: Size, start: Position, symbols: [u
 
 // Makes the changes of a symbol that lies between these two positions.
 internal inline fn Effect.apply(edit self, changes: Changes, before: Position, after: Position) {
+  proved require changes.fit(@counts.size, @tracks.size)
   claim @state == old @state
     and @counts.size == old @counts.size
     and @tracks.size == old @tracks.size
@@ -93,6 +94,10 @@ internal inline fn Effect.apply(edit self, changes: Changes, before: Position, a
 // This effect followed by the next, which has to begin in the state where this one ends.
 internal fn Effect.then(self, next: Effect) -> Effect {
   require @counts.size == next.counts.size, @tracks.size == next.tracks.size
+  proved require every counter, count in @counts {
+    i128.min_value() <= count + next.counts[counter] <= i128.max_value()
+  }
+
   claim result.is_join(self, next)
 
   Effect {

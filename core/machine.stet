@@ -3,7 +3,7 @@
 import json
 import sha256
 import ./spans { Edge }
-import ./tables { Action, Row, Table, TableError }
+import ./tables { Action, Ending, Row, Table, TableError }
 
 // A table that has been checked, and is ready to run.
 pub type Machine {
@@ -28,6 +28,9 @@ pub type Machine {
     every row in rows { row < @steps.size }
   }
   claim every step in @steps { step.next < @states.size }
+  // Nothing names a counter or a span that the machine doesn't have.
+  claim every step in @steps { step.changes.fit(@counters.size, @spans.size) }
+  claim every ending in @endings { ending.fit(@counters.size, @spans.size) }
 
 internal spec fn are_distinct(names: [Text]) -> Bool {
   every j in 0..names.size {
@@ -54,6 +57,10 @@ internal spec fn added(adds: [Add], counter: Int) -> Int {
   adds.sum(add => if add.counter == counter { add.amount } else { 0 })
 }
 
+internal spec fn Changes.fit(self, counters: Int, spans: Int) -> Bool {
+  (every add in @adds { add.counter < counters }) and every edge in @edges { edge.span < spans }
+}
+
 pub fn Machine.new(source: Table) -> Machine fails TableError {
   states = Set.of(source.rows.map(row => row.from)).keys()
   names = Names {
@@ -63,20 +70,13 @@ pub fn Machine.new(source: Table) -> Machine fails TableError {
   }
 
   start = names.state(source.start)
-  steps =
-    source.rows.map(row => Step { next: names.state(row.to), changes: names.changes(row.actions) })
+  steps = steps_of(source.rows, names)
+  endings = endings_by_state(source.endings, names)
 
   var rows_from = List.filled(states.size, List<Size>())
   for index, row in source.rows { rows_from[names.state(row.from)].push(index) }
   row_for =
     List.filled_by(states.size, state => choose_rows(states[state], source.rows, rows_from[state]))
-
-  var last_actions = List.filled(states.size, List<Action>())
-  for ending in source.endings {
-    last_actions[names.state(ending.state)].extend(ending.actions)
-  }
-
-  endings = last_actions.map(actions => names.changes(actions))
 
   signature = Signature {
     digest: sha256.sha256(json.encode(source)),
@@ -98,11 +98,45 @@ pub fn Machine.new(source: Table) -> Machine fails TableError {
 }
 
 internal fn Machine.step(self, state: Size, symbol: u8) -> read Step {
+  proved require state < @states.size
+
   @steps[@row_for[state][symbol]]
+}
+
+fn steps_of(rows: [Row], names: Names) -> List<Step> fails TableError {
+  claim if succeeds { result.size == rows.size }
+  claim if succeeds {
+    every step in result {
+      step.next < names.states.size and step.changes.fit(names.counters.size, names.spans.size)
+    }
+  }
+
+  var steps = List<Step>()
+  for row in rows {
+    steps.push(Step { next: names.state(row.to), changes: names.changes(row.actions) })
+  }
+
+  steps
+}
+
+// If a state has several endings, they run as one.
+fn endings_by_state(endings: [Ending], names: Names) -> List<Changes> fails TableError {
+  claim if succeeds { result.size == names.states.size }
+  claim if succeeds {
+    every changes in result { changes.fit(names.counters.size, names.spans.size) }
+  }
+
+  var actions_in = List.filled(names.states.size, List<Action>())
+  for ending in endings { actions_in[names.state(ending.state)].extend(ending.actions) }
+
+  var by_state = List<Changes>()
+  for actions in actions_in { by_state.push(names.changes(actions)) }
+  by_state
 }
 
 // For each symbol, finds the first of one state's rows that matches it.
 fn choose_rows(state: Str, rows: [Row], candidates: [Size]) -> [Size; 256] fails TableError {
+  proved require every row in candidates { row < rows.size }
   claim if succeeds {
     every row in result { row < rows.size }
   }
@@ -119,9 +153,12 @@ fn choose_rows(state: Str, rows: [Row], candidates: [Size]) -> [Size; 256] fails
 }
 
 type Names { states: Map<Text, Size>, counters: Map<Text, Size>, spans: Map<Text, Size> }
+  claim every _, index in @states { index < @states.size }
+  claim every _, index in @counters { index < @counters.size }
+  claim every _, index in @spans { index < @spans.size }
 
 fn numbered(names: [Text]) -> Map<Text, Size> fails TableError {
-  claim if succeeds { are_distinct(names) }
+  claim if succeeds { are_distinct(names) and result.size == names.size }
   claim if succeeds {
     every _, index in result { index < names.size }
   }
@@ -147,6 +184,8 @@ fn Names.span(self, name: Str) -> Size fails TableError {
 }
 
 fn Names.changes(self, actions: [Action]) -> Changes fails TableError {
+  claim if succeeds { result.fit(@counters.size, @spans.size) }
+
   var amounts = List.filled(@counters.size, i128(0)), edges = List<SpanEdge>()
   for action in actions {
     (name, edge, is_after) = match action {

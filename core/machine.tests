@@ -20,7 +20,7 @@ test "a misspelled state is refused" {
   bad = each(
     Table { ..good, start: "idel" },
     Table { ..good, rows: [Row { ..idle(), to: "idel" }] },
-    Table { ..good, endings: [tables.Ending { state: "idel", actions: [] }] },
+    Table { ..good, endings: [Ending { state: "idel", actions: [] }] },
   )
 
   expect Machine(bad) fails :unknown_state("idel")

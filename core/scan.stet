@@ -59,6 +59,7 @@ internal fn from_every_state(machine: Machine, start: Position, symbols: [u8]) -
 // A block's effect from each state that one of the runs so far has reached, and none for the rest.
 fn run_block(machine: Machine, so_far: [Effect], start: Position, block: [u8]) -> List<Effect?> {
   require block.size <= max_position - start
+  proved require every run in so_far { run.state < machine.states.size }
   claim result.size == machine.states.size
   claim every run in so_far {
     result.get(run.state) is some(some(next)) and next.is_pass(machine, run.state, start, block)
