@@ -45,7 +45,6 @@ internal fn Effect.of(machine: Machine, from: Size, start: Position, symbols: [u
     effect.apply(step.changes, start + at, start + at + 1)
     effect.state = step.next
 
-    prove symbols[..at + 1][..at] == symbols[..at]
     prove every span, track in effect.tracks {
       track == track_of(marks_in(machine, from, start, symbols[..at + 1], span))
     } by {

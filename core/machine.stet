@@ -205,12 +205,6 @@ fn Names.changes(self, actions: [Action]) -> Changes fails TableError {
 
   var adds = List<Add>()
   for counter, total in amounts {
-    invariant every later: Size {
-      if later >= counter { added(adds, later) == 0 }
-    }
-
-    invariant every each: Size { -max_amount <= added(adds, each) <= max_amount }
-
     amount = Int.of(total) else fail :amount_too_large(@counters.keys()[counter])
     if amount != 0 { adds.push(Add { counter, amount }) }
   }

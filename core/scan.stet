@@ -30,6 +30,7 @@ internal fn from_every_state(machine: Machine, start: Position, symbols: [u8]) -
   var effects =
     List.filled_by(machine.states.size, from => Effect.of(machine, from, start, symbols[..done]))
   while done < symbols.size {
+    // Each effect is the one that a run of its own would have had so far.
     invariant are_passes(effects, machine, start, symbols[..done])
     decreases symbols.size - done
 
@@ -40,7 +41,6 @@ internal fn from_every_state(machine: Machine, start: Position, symbols: [u8]) -
       effect => effect.then(onward[effect.state] else panic("each state in use was run"))
     )
 
-    prove symbols[..done] + block == symbols[..end]
     prove every from, both in joined {
       both.is_pass(machine, from, start, symbols[..done] + block)
     } by {

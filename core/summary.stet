@@ -137,7 +137,6 @@ proof fn summaries_join(
 
   first = stream[left.range.start..left.range.end]
   second = stream[right.range.start..right.range.end]
-  prove first + second == stream[both.range.start..both.range.end]
   prove every from, effect in both.effects {
     effect.is_pass(machine, from, left.range.start, first + second)
   } by {
