@@ -1,4 +1,7 @@
 // Counts patterns in a stream whose chunks are read separately, and in any order.
+//
+// Make a Machine from a Table, summarize each chunk with `Summary.of`, add the summaries to a
+// Tally, and ask it for a Report.
 
 pub module
 
