@@ -80,7 +80,7 @@ When the stream ends, the table's `endings` for its last state run, such as `End
 
 A refusal is a failure of type `Refusal`. An empty chunk is accepted anywhere, and changes nothing.
 
-To send a summary to another program that has the same table, use `bytes.encode` or `json.encode`. Reading one checks its shape and its bounds, but not that its numbers are true, so use a channel and workers that you trust. Nor can a tally tell that a chunk came from a different stream.
+To send a summary to another program that has the same table, use `bytes.encode` or `json.encode`. Reading one checks that it can be joined safely, but not that its numbers are true, so use a channel and workers that you trust. Nor can a tally tell that a chunk came from a different stream.
 
 ## Cost
 A summary's size is the states times the counters and spans, however long its chunk is. A tally keeps one for each unbroken range, and adds one in logarithmic time.
@@ -88,7 +88,7 @@ A summary's size is the states times the counters and spans, however long its ch
 Starting states share their work once they lead to the same state, so most machines read a chunk about once, at 100 to 200 MB/s on one core when we measured it. States that never meet, such as inside and outside quotes, each cost a reading.
 
 ## What's proved
-core/pass.stet and the end of core/spans.stet define one sequential pass of a checked machine. For every machine and stream, and for calls that return:
+The spec functions in core/pass.stet, core/spans.stet and core/results.stet define one sequential pass of a checked machine. For every machine and stream, and for calls that return:
 - A chunk's summary says what that pass does from each state, and so does any join of such summaries, in any grouping.
 - A tally of them reports that pass's totals, longest spans and last state, whatever order they came in. A partial report does so for the symbols before the first gap.
 - A tally refuses a chunk exactly when it overlaps an accepted one, reaches past the end or carries another table's signature. A refusal changes nothing.
