@@ -16,7 +16,7 @@
 
 ## Other rules
 - Two tables are the same only if they're written the same, with the same names and the same order of rows.
-- A state that has several endings runs them as one list of actions.
+- A state that has several endings runs them as one list of actions, so the `_after` actions of them all come last.
 - A span that opens and closes at the same place has a size of 0, and still counts as a span.
 - A stream's length can be given again, but not changed, and it can't be less than the end of an accepted chunk.
 - Positions go up to the largest Int. A chunk that starts before 0 or ends after that is refused.

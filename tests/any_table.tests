@@ -20,19 +20,22 @@ fn any_actions(edit rng: Rng) -> List<Action> {
   })
 }
 
+// The states are first named in any order, and each has any number of endings, in no order.
 fn any_table(edit rng: Rng) -> Table {
   states = 1 + rng.below(5)
-  var rows = List<Row>(), endings = List<Ending>()
+  var rows = List<Row>(), order = List.filled_by(states, state => state)
   for on in [Symbols.one_of([0, 3]), :between(2, 4), :other] {
-    for from in 0..states {
+    rng.shuffle(edit order)
+    for from in order {
       to = rng.below(states)
       rows.push(Row { from: "{from}", on, to: "{to}", actions: any_actions(edit rng) })
     }
   }
 
-  for state in 0..states {
-    endings.push(Ending { state: "{state}", actions: any_actions(edit rng) })
-  }
+  endings = List.filled_by(rng.below(3 * states + 1), _ => Ending {
+    state: "{rng.below(states)}",
+    actions: any_actions(edit rng),
+  })
 
   Table { start: "{rng.below(states)}", counters: ["x", "y"], spans: ["y", "x"], rows, endings }
 }

@@ -22,10 +22,9 @@ pub fn one_pass(source: Table, symbols: [u8], is_whole: Bool) -> Results {
   }
 
   if is_whole {
-    for ending in source.endings.filter(ending => ending.state == state) {
-      for action in ending.actions.sorted_by(is_after) { pass.act(action, symbols.size) }
-    }
-
+    actions =
+      source.endings.filter(ending => ending.state == state).flat_map(ending => ending.actions)
+    for action in actions.sorted_by(is_after) { pass.act(action, symbols.size) }
     for span in source.spans { pass.act(:close(span), symbols.size) }
   }
 
