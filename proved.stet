@@ -32,3 +32,26 @@ pub fn count_in_chunks(machine: Machine, stream: List<u8>, chunks: [Range]) -> R
 
   tally.report()
 }
+
+// A caller who fetches each missing range has none of them refused, and then has the whole answer.
+pub fn fetch_what_is_missing(take tally: Tally, stream: List<u8>) -> Report {
+  proved require tally.length == stream.size and tally.describes(stream)
+  claim succeeds
+  claim if succeeds {
+    result is :final(results) and results.are_final((old tally).machine, stream)
+  }
+
+  missing = tally.missing()
+  for done, gap in missing {
+    invariant tally.machine == (old tally).machine
+    invariant tally.length == stream.size and tally.describes(stream)
+    invariant every at: Position {
+      tally.covers(at)
+        == ((old tally).covers(at) or any index in 0..done { missing[index].has(at) })
+    }
+
+    tally.add(Summary.of(tally.machine, gap.start, stream[gap.start..gap.end]))
+  }
+
+  tally.report()
+}

@@ -2,7 +2,7 @@
 
 import sorted { SortedMap }
 import ./machine { Machine, Signature }
-import ./range { Position, Range }
+import ./range { Position, Range, are_in_order_and_apart }
 import ./refusal { Refusal }
 import ./summary { Summary }
 
@@ -109,7 +109,7 @@ internal fn Pieces.gaps(self, end: Position) -> List<Range> {
     (any gap in result { gap.has(at) }) == (at < end and not @covers(at))
   }
 
-  claim every gap in result { not gap.is_empty() }
+  claim are_in_order_and_apart(result)
 
   spec all = @by_start.entries()
   prove every piece in all {
@@ -122,6 +122,8 @@ internal fn Pieces.gaps(self, end: Position) -> List<Range> {
 
     invariant 0 <= done and _rest.entries() == all[done..]
     invariant reached == if done == 0 { 0 } else { all[done - 1].value.range.end }
+    invariant are_in_order_and_apart(gaps)
+    invariant every gap in gaps { gap.end < reached }
     invariant every at: Position {
       (any gap in gaps { gap.has(at) }) == (at < reached and not @covers(at))
     }

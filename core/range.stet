@@ -34,3 +34,11 @@ internal fn Range.overlap(self, other: Range) -> Range? {
   common = Range { start: max(@start, other.start), end: min(@end, other.end) }
   if common.is_empty() { none } else { common }
 }
+
+// Whether none of the ranges is empty, and each ends before any later one starts. So none repeats
+// a symbol, and no two could be one.
+pub spec fn are_in_order_and_apart(ranges: [Range]) -> Bool {
+  (every range in ranges { range.start < range.end }) and every later in 0..ranges.size {
+    every earlier in 0..later { ranges[earlier].end < ranges[later].start }
+  }
+}

@@ -3,7 +3,7 @@
 import ./effect { Effect }
 import ./machine { Machine }
 import ./pieces { Pieces }
-import ./range { Position, Range }
+import ./range { Position, Range, are_in_order_and_apart }
 import ./refusal { Refusal }
 import ./results { Results }
 import ./summary { Summary }
@@ -89,6 +89,9 @@ pub fn Tally.missing(self) -> List<Range> {
   claim every at: Position {
     (any gap in result { gap.has(at) }) == (at < (@length else @pieces.end()) and not @covers(at))
   }
+
+  // Each gap is listed once, whole and in its place.
+  claim are_in_order_and_apart(result)
 
   @pieces.gaps(@length else @pieces.end())
 }
