@@ -11,7 +11,7 @@
 3. Nothing is counted twice: a chunk that overlaps another is refused, and a chunk that fits is accepted.
 4. A refused chunk changes nothing.
 5. A total is called final only when my chunks cover the whole stream without gaps.
-6. The ranges that I'm told are missing are exactly those that I haven't supplied.
+6. The ranges that I'm told are missing are exactly those that I haven't supplied, in order, with each gap listed once.
 7. Summaries that were made with different tables are never mixed.
 
 ## Other rules
@@ -20,3 +20,5 @@
 - A span that opens and closes at the same place has a size of 0, and still counts as a span.
 - A stream's length can be given again, but not changed, and it can't be less than the end of an accepted chunk.
 - Positions go up to the largest Int. A chunk that starts before 0 or ends after that is refused.
+- If a refusal has several reasons, another table comes first, then the stream's known length, and then an overlap or a gap.
+- If a chunk overlaps what a tally has in several places, the refusal names all of the last one.

@@ -92,6 +92,8 @@ The spec functions in core/pass.stet, core/spans.stet and core/results.stet defi
 - A chunk's summary says what that pass does from each state, and so does any join of such summaries, in any grouping.
 - A tally of them reports that pass's totals, longest spans and last state, whatever order they came in. A partial report does so for the symbols before the first gap.
 - A tally refuses a chunk exactly when it overlaps an accepted one, reaches past the end or carries another table's signature. A refusal changes nothing.
+- Two summaries with the same signature join exactly when they're neighbors or one is empty. A length is refused exactly when it differs from an earlier one or cuts off an accepted chunk.
+- Each `Refusal` gives a true reason, with the right range or length in it.
 - A report is final exactly when the length is known and accepted chunks cover all of it.
 - The missing ranges hold exactly the positions that no accepted chunk covers, up to the length, or else up to the furthest chunk. They're in order, and each gap is listed once and whole. If the length is known and you fetch each of them, none is refused, and the report is then final.
 - No index is out of range, and no join overflows.
@@ -99,7 +101,6 @@ The spec functions in core/pass.stet, core/spans.stet and core/results.stet defi
 ## What's only tested or checked
 - That a machine does what its table says, and that bad tables are refused. Random tables, streams, cuts and orders are compared with a plain pass that reads the table itself.
 - That different tables have different signatures, which rests on SHA-256.
-- Which reason a refusal gives.
 - That summaries read back from bytes and JSON.
 - The demo, on files of up to 100 MB from Python's CSV writer.
 

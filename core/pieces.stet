@@ -28,6 +28,15 @@ internal spec fn Pieces.describes(self, machine: Machine, stream: [u8]) -> Bool 
   every piece in @by_start.entries() { piece.value.describes(machine, stream) }
 }
 
+// Whether `both` is all of the last unbroken part of the chunk that's covered already.
+internal spec fn Pieces.is_last_overlap(self, chunk: Range, both: Range) -> Bool {
+  chunk.start <= both.start < both.end <= chunk.end
+    and (both.start == chunk.start or not @covers(both.start - 1))
+    and every at: Position {
+      if both.start <= at < chunk.end { @covers(at) == (at < both.end) }
+    }
+}
+
 internal fn Pieces.new(signature: Signature) -> Pieces {
   Pieces { signature, by_start: SortedMap.new() }
 }
@@ -37,6 +46,10 @@ internal fn Pieces.add(edit self, summary: Summary) fails Refusal {
   require summary.signature == @signature, not summary.range.is_empty()
   claim @signature == old @signature
   claim fails == any at: Position { summary.range.has(at) and (old self).covers(at) }
+  claim if fails reason {
+    reason is :overlap(both) and (old self).is_last_overlap(summary.range, both)
+  }
+
   claim if fails { identical(self, old self) }
   claim if succeeds {
     every at: Position {

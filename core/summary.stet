@@ -48,6 +48,7 @@ pub fn Summary.of(machine: Machine, start: Int, symbols: [u8]) -> Summary fails 
   spec end = start + symbols.size
 
   claim fails == (start < 0 or end > max_position)
+  claim if fails { fails :out_of_range }
   claim if succeeds { result.range.start == start and result.range.end == end }
   claim every stream: List<u8> {
     if succeeds and 0 <= start and end <= stream.size and stream[start..end] == symbols {
@@ -71,6 +72,19 @@ pub fn Summary.join(self, other: Summary) -> Summary fails Refusal {
   claim succeeds
     == (@signature == other.signature
       and (a.is_empty() or b.is_empty() or a.end == b.start or b.end == a.start))
+
+  // A refusal gives the true reason, and names all of the overlap or the gap.
+  claim if fails reason {
+    (reason is :other_machine) == (@signature != other.signature) and match reason {
+      :other_machine => true
+      :overlap(both) => not both.is_empty()
+        and every at: Position { both.has(at) == (a.has(at) and b.has(at)) }
+      :gap(between) => not between.is_empty() and every at: Position {
+        between.has(at) == (a.end <= at < b.start or b.end <= at < a.start)
+      }
+      :out_of_range | :past_end(_) | :other_length(_) => false
+    }
+  }
 
   // No symbol is lost, made up or counted twice.
   claim if succeeds {

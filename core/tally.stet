@@ -47,12 +47,23 @@ pub fn Tally.new(machine: Machine, length: Position? = none) -> Tally {
 // even past the end, which is where a reader that has run out of input makes one.
 pub fn Tally.add(edit self, summary: Summary) fails Refusal {
   spec chunk = summary.range
+  spec is_foreign = summary.signature != old @machine.signature
+  spec is_past_end = old @length is some(length) and not chunk.is_empty() and chunk.end > length
 
   // A chunk is refused if it overlaps, is past the end or is another table's, and only then.
   claim fails
-    == (summary.signature != @machine.signature
-      or (@length is some(length) and not chunk.is_empty() and chunk.end > length)
-      or any at: Position { chunk.has(at) and (old self).covers(at) })
+    == (is_foreign or is_past_end or any at: Position { chunk.has(at) and (old self).covers(at) })
+
+  // A refusal gives a true reason, with the stream's own length or symbols that really overlap.
+  claim if fails reason {
+    if is_foreign {
+      reason is :other_machine
+    } else if is_past_end {
+      reason is :past_end(length) and @length == length
+    } else {
+      reason is :overlap(both) and (old @pieces).is_last_overlap(chunk, both)
+    }
+  }
 
   claim if fails { identical(self, old self) }
   claim @machine == old @machine and @length == old @length
@@ -75,6 +86,14 @@ pub fn Tally.set_length(edit self, length: Position) fails Refusal {
   claim fails
     == ((old @length is some(known) and known != length)
       or any at: Position { at >= length and @covers(at) })
+  claim if fails reason {
+    if old @length is some(known) {
+      reason == :other_length(known)
+    } else {
+      reason == :past_end(length)
+    }
+  }
+
   claim identical(@pieces, old @pieces) and @machine == old @machine
   claim @length == if succeeds { some(length) } else { old @length }
 

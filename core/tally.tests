@@ -35,6 +35,24 @@ test "a chunk is refused just when it shares a symbol with an earlier one" {
   }
 }
 
+test "an overlap names the last part of the chunk that had already arrived" {
+  var tally = words(21)
+  tally.add(chunk(2, 4))
+  tally.add(chunk(6, 8))
+  tally.add(chunk(8, 10))
+  expect tally.add(chunk(0, 12)) fails :overlap(Range { start: 6, end: 10 })
+  expect tally.add(chunk(3, 6)) fails :overlap(Range { start: 3, end: 4 })
+  expect tally.add(chunk(7, 9)) fails :overlap(Range { start: 7, end: 9 })
+}
+
+test "of several reasons, another table comes first, then the length, and then an overlap" {
+  var tally = words(10)
+  tally.add(chunk(6, 10))
+  expect tally.add(Summary.of(Machine(samples.quotes()), 8, "abc")) fails :other_machine
+  expect tally.add(chunk(8, 11)) fails :past_end(10)
+  expect tally.set_length(7) fails :other_length(10)
+}
+
 test "a chunk can't reach past the end, whichever is given first" {
   var early = words(10)
   expect early.add(chunk(8, 11)) fails :past_end(10)
