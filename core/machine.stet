@@ -2,6 +2,7 @@
 
 import json
 import sha256
+import ./meaning { first_row }
 import ./spans { Edge }
 import ./tables { Action, Ending, Row, Table, TableError }
 
@@ -61,7 +62,23 @@ internal spec fn Changes.fit(self, counters: Int, spans: Int) -> Bool {
   (every add in @adds { add.counter < counters }) and every edge in @edges { edge.span < spans }
 }
 
+// Whether each thing that the machine does is what the table says.
+pub spec fn Machine.follows(self, source: Table) -> Bool {
+  @states[@start] == source.start
+    and @counters == source.counters
+    and @spans == source.spans
+    and @steps.size == source.rows.size
+    and (every state, name in @states { are_first_rows(@row_for[state], source.rows, name) })
+    and every index, row in source.rows { @states[@steps[index].next] == row.to }
+}
+
+spec fn are_first_rows(chosen: [Size; 256], rows: [Row], state: Str) -> Bool {
+  every code, row in chosen { first_row(rows, state, u8(code)) == row }
+}
+
 pub fn Machine.new(source: Table) -> Machine fails TableError {
+  claim if succeeds { result.follows(source) }
+
   states = Set.of(source.rows.map(row => row.from)).keys()
   names = Names {
     states: numbered(states),
@@ -72,11 +89,7 @@ pub fn Machine.new(source: Table) -> Machine fails TableError {
   start = names.state(source.start)
   steps = steps_of(source.rows, names)
   endings = endings_by_state(source.endings, names)
-
-  var rows_from = List.filled(states.size, List<Size>())
-  for index, row in source.rows { rows_from[names.state(row.from)].push(index) }
-  row_for =
-    List.filled_by(states.size, state => choose_rows(states[state], source.rows, rows_from[state]))
+  row_for = rows_by_state(source.rows, names)
 
   signature = Signature {
     digest: sha256.sha256(json.encode(source)),
@@ -111,6 +124,10 @@ fn steps_of(rows: [Row], names: Names) -> List<Step> fails TableError {
     }
   }
 
+  claim if succeeds {
+    every index, row in rows { names.states.keys()[result[index].next] == row.to }
+  }
+
   var steps = List<Step>()
   for row in rows {
     steps.push(Step { next: names.state(row.to), changes: names.changes(row.actions) })
@@ -134,12 +151,40 @@ fn endings_by_state(endings: [Ending], names: Names) -> List<Changes> fails Tabl
   by_state
 }
 
+fn rows_by_state(rows: [Row], names: Names) -> List<[Size; 256]> fails TableError {
+  claim if succeeds { result.size == names.states.size }
+  claim if succeeds {
+    every state, name in names.states.keys() { are_first_rows(result[state], rows, name) }
+  }
+
+  states = names.states.keys()
+  var rows_from = List.filled(states.size, List<Size>())
+  for index, row in rows {
+    invariant every state, name in states { are_rows_from(rows_from[state], rows[..index], name) }
+
+    rows_from[names.state(row.from)].push(index)
+  }
+
+  List.filled_by(states.size, state => choose_rows(states[state], rows, rows_from[state]))
+}
+
+// Whether these are the indexes of just this state's rows, in order.
+spec fn are_rows_from(indexes: [Size], rows: [Row], state: Str) -> Bool {
+  (every index in indexes { index < rows.size and rows[index].from == state })
+    and (every index, row in rows { row.from != state or indexes.has(index) })
+    and every j in 0..indexes.size {
+      every i in 0..j { indexes[i] < indexes[j] }
+    }
+}
+
 // For each symbol, finds the first of one state's rows that matches it.
 fn choose_rows(state: Str, rows: [Row], candidates: [Size]) -> [Size; 256] fails TableError {
-  proved require every row in candidates { row < rows.size }
+  proved require are_rows_from(candidates, rows, state)
   claim if succeeds {
     every row in result { row < rows.size }
   }
+
+  claim if succeeds { are_first_rows(result, rows, state) }
 
   var chosen: [Size; 256] = [0; 256]
   for code in 0..256 {
@@ -156,12 +201,20 @@ type Names { states: Map<Text, Size>, counters: Map<Text, Size>, spans: Map<Text
   claim every _, index in @states { index < @states.size }
   claim every _, index in @counters { index < @counters.size }
   claim every _, index in @spans { index < @spans.size }
+  claim is_numbered(@states) and is_numbered(@counters) and is_numbered(@spans)
+
+// Whether each name's index is its place among the keys.
+spec fn is_numbered(indexes: Map<Text, Size>) -> Bool {
+  every index, name in indexes.keys() { indexes.get(name) == index }
+}
 
 fn numbered(names: [Text]) -> Map<Text, Size> fails TableError {
   claim if succeeds { are_distinct(names) and result.size == names.size }
   claim if succeeds {
     every _, index in result { index < names.size }
   }
+
+  claim if succeeds { result.keys() == names and is_numbered(result) }
 
   var indexes = Map<Text, Size>()
   for index, name in names {
