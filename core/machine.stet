@@ -2,7 +2,9 @@
 
 import json
 import sha256
-import ./meaning { first_row }
+import ./meaning { amount_in, ending_actions, first_row, marks_after, marks_before, marks_of }
+import ./pass { marked }
+import ./range { Position }
 import ./spans { Edge }
 import ./tables { Action, Ending, Row, Table, TableError }
 
@@ -69,7 +71,30 @@ pub spec fn Machine.follows(self, source: Table) -> Bool {
     and @spans == source.spans
     and @steps.size == source.rows.size
     and (every state, name in @states { are_first_rows(@row_for[state], source.rows, name) })
-    and every index, row in source.rows { @states[@steps[index].next] == row.to }
+    and (every index, row in source.rows {
+      @states[@steps[index].next] == row.to
+        and @steps[index].changes.carry_out(row.actions, @counters, @spans)
+    })
+    and every state, name in @states {
+      @endings[state].carry_out(ending_actions(source.endings, name), @counters, @spans)
+    }
+}
+
+// Whether these changes do just what the actions say, to the counters and spans with these names.
+internal spec fn Changes.carry_out(
+  self,
+  actions: [Action],
+  counters: [Text],
+  spans: [Text],
+) -> Bool {
+  (every counter, name in counters { added(@adds, counter) == amount_in(actions, name) })
+    and every span, name in spans {
+      every before: Position {
+        every after: Position {
+          marked(@edges, before, after, span) == marks_of(actions, name, before, after)
+        }
+      }
+    }
 }
 
 spec fn are_first_rows(chosen: [Size; 256], rows: [Row], state: Str) -> Bool {
@@ -125,7 +150,10 @@ fn steps_of(rows: [Row], names: Names) -> List<Step> fails TableError {
   }
 
   claim if succeeds {
-    every index, row in rows { names.states.keys()[result[index].next] == row.to }
+    every index, row in rows {
+      names.states.keys()[result[index].next] == row.to
+        and result[index].changes.carry_out(row.actions, names.counters.keys(), names.spans.keys())
+    }
   }
 
   var steps = List<Step>()
@@ -143,8 +171,24 @@ fn endings_by_state(endings: [Ending], names: Names) -> List<Changes> fails Tabl
     every changes in result { changes.fit(names.counters.size, names.spans.size) }
   }
 
+  claim if succeeds {
+    every state, name in names.states.keys() {
+      result[state].carry_out(
+        ending_actions(endings, name),
+        names.counters.keys(),
+        names.spans.keys(),
+      )
+    }
+  }
+
   var actions_in = List.filled(names.states.size, List<Action>())
-  for ending in endings { actions_in[names.state(ending.state)].extend(ending.actions) }
+  for done, ending in endings {
+    invariant every state, name in names.states.keys() {
+      actions_in[state] == ending_actions(endings[..done], name)
+    }
+
+    actions_in[names.state(ending.state)].extend(ending.actions)
+  }
 
   var by_state = List<Changes>()
   for actions in actions_in { by_state.push(names.changes(actions)) }
@@ -238,9 +282,24 @@ fn Names.span(self, name: Str) -> Size fails TableError {
 
 fn Names.changes(self, actions: [Action]) -> Changes fails TableError {
   claim if succeeds { result.fit(@counters.size, @spans.size) }
+  claim if succeeds { result.carry_out(actions, @counters.keys(), @spans.keys()) }
 
-  var amounts = List.filled(@counters.size, i128(0)), edges = List<SpanEdge>()
-  for action in actions {
+  var amounts = List.filled(@counters.size, i128(0))
+  var early = List<SpanEdge>(), late = List<SpanEdge>()
+  for done, action in actions {
+    invariant every counter, name in @counters.keys() {
+      amounts[counter] == amount_in(actions[..done], name)
+    }
+
+    invariant every span, name in @spans.keys() {
+      every before: Position {
+        every after: Position {
+          marked(early, before, after, span) == marks_before(actions[..done], name, before)
+            and marked(late, before, after, span) == marks_after(actions[..done], name, after)
+        }
+      }
+    }
+
     (name, edge, is_after) = match action {
       :add(counter, amount) => {
         amounts[@counter(counter)] += amount
@@ -253,14 +312,30 @@ fn Names.changes(self, actions: [Action]) -> Changes fails TableError {
       :close_after(span) => (span, Edge.close, true)
     }
 
+    edit edges = if is_after { late } else { early }
     edges.push(SpanEdge { span: @span(name), edge, is_after })
   }
 
   var adds = List<Add>()
   for counter, total in amounts {
+    invariant every each in 0..amounts.size {
+      added(adds, each) == if each < counter { amounts[each] } else { 0 }
+    }
+
     amount = Int.of(total) else fail :amount_too_large(@counters.keys()[counter])
     if amount != 0 { adds.push(Add { counter, amount }) }
   }
 
-  Changes { adds, edges: edges.sorted_by(edge => edge.is_after) }
+  prove every span in 0..@spans.size {
+    every before: Position {
+      every after: Position {
+        marked(early + late, before, after, span)
+          == marked(early, before, after, span) + marked(late, before, after, span)
+      }
+    }
+  } by {
+    pass.edges_join(early, late, before, after, span)
+  }
+
+  Changes { adds, edges: early + late }
 }

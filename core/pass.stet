@@ -54,6 +54,21 @@ internal spec fn marked(edges: [SpanEdge], before: Position, after: Position, sp
   earlier + [Mark { edge: last.edge, at: if last.is_after { after } else { before } }]
 }
 
+internal proof fn edges_join(
+  left: [SpanEdge],
+  right: [SpanEdge],
+  before: Position,
+  after: Position,
+  span: Int,
+) {
+  claim marked(left + right, before, after, span)
+    == marked(left, before, after, span) + marked(right, before, after, span)
+
+  if not right.is_empty() {
+    edges_join(left, right[..right.size - 1], before, after, span)
+  }
+}
+
 // A pass can stop anywhere, and carry on from the state that it had reached.
 
 internal proof fn state_carries_on(machine: Machine, from: Size, left: [u8], right: [u8]) {
