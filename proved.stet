@@ -1,6 +1,32 @@
 // Laws about several calls together. This file is only here for its proofs.
 
-import ./chunkcount { Machine, Position, Range, Report, Summary, Tally }
+import ./chunkcount { Machine, Position, Range, Report, Summary, Table, Tally }
+import ./core/agreement
+import ./core/meaning { are_final_results, are_results_so_far }
+
+// Goes from a table as its user wrote it to a report. Whichever chunks arrive, in any order, the
+// results are what that table finds in one pass.
+pub fn count_by_table(source: Table, stream: List<u8>, chunks: [Range]) -> Report {
+  require every chunk in chunks { chunk.start <= chunk.end <= stream.size }
+  claim if succeeds and result is :final(results) { are_final_results(results, source, stream) }
+  claim if succeeds and result is :partial(partial) {
+    partial.counted <= stream.size
+      and are_results_so_far(partial.so_far, source, stream[..partial.counted])
+  }
+
+  machine = Machine(source)
+  report = count_in_chunks(machine, stream, chunks)
+
+  proof if report is :final(results) {
+    agreement.final_results_agree(results, machine, source, stream)
+  }
+
+  proof if report is :partial(partial) {
+    agreement.results_so_far_agree(partial.so_far, machine, source, stream[..partial.counted])
+  }
+
+  report
+}
 
 // Offers a tally any chunks of a stream, in any order, and carries on past those that it refuses.
 // If the report is then final, the chunks covered the stream, and its results are those of one
@@ -9,6 +35,10 @@ pub fn count_in_chunks(machine: Machine, stream: List<u8>, chunks: [Range]) -> R
   require every chunk in chunks { chunk.start <= chunk.end <= stream.size }
   claim succeeds
   claim if succeeds and result is :final(results) { results.are_final(machine, stream) }
+  claim if succeeds and result is :partial(partial) {
+    partial.counted <= stream.size and partial.so_far.are_so_far(machine, stream[..partial.counted])
+  }
+
   claim if succeeds and result is :final(_) {
     every at: Position {
       if at < stream.size {

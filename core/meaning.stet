@@ -1,9 +1,10 @@
 // Defines what a table means, in the names that its user wrote. The claims compare a machine with
 // it, so it shares no code with one, and it never runs.
 
-import ./range { Position }
-import ./spans { Mark }
-import ./tables { Action, Ending, Row, Symbols }
+import ./range { Position, max_position }
+import ./results { Results }
+import ./spans { Mark, longest_span }
+import ./tables { Action, Ending, Row, Symbols, Table }
 
 internal spec fn matches(symbols: Symbols, symbol: u8) -> Bool {
   match symbols {
@@ -59,4 +60,60 @@ internal spec fn marks_after(actions: [Action], span: Str, at: Position) -> [Mar
     :close_after(name) if name == span => earlier + [Mark { edge: :close, at }]
     else => earlier
   }
+}
+
+// One sequential pass, from the table's start.
+
+// The row that the last of these symbols takes. A table that's accepted always has one.
+spec fn last_row(source: Table, symbols: [u8]) -> Row? {
+  symbol = try symbols.last()
+  state = last_row(source, symbols[..symbols.size - 1])?.to else source.start
+  source.rows[try first_row(source.rows, state, symbol)]
+}
+
+internal spec fn state_reached(source: Table, symbols: [u8]) -> Text {
+  last_row(source, symbols)?.to else source.start
+}
+
+internal spec fn total_of(source: Table, symbols: [u8], counter: Str) -> Int {
+  row = last_row(source, symbols) else return 0
+  total_of(source, symbols[..symbols.size - 1], counter) + amount_in(row.actions, counter)
+}
+
+internal spec fn all_marks(source: Table, symbols: [u8], span: Str) -> [Mark] {
+  require symbols.size <= max_position
+
+  row = last_row(source, symbols) else return []
+  end = symbols.size
+  all_marks(source, symbols[..end - 1], span) + marks_of(row.actions, span, end - 1, end)
+}
+
+// Whether these are what the table finds in the first symbols of a stream.
+pub spec fn are_results_so_far(results: Results, source: Table, symbols: [u8]) -> Bool {
+  symbols.size <= max_position
+    and results.state == state_reached(source, symbols)
+    and results.totals.keys() == source.counters
+    and results.longest.keys() == source.spans
+    and (every name, total in results.totals { total == total_of(source, symbols, name) })
+    and every name, longest in results.longest {
+      longest == longest_span(all_marks(source, symbols, name))
+    }
+}
+
+// Whether these are what the table finds in a whole stream, once its last state's endings have
+// run and every span has been closed.
+pub spec fn are_final_results(results: Results, source: Table, stream: [u8]) -> Bool {
+  end = stream.size
+  ending = ending_actions(source.endings, results.state)
+  end <= max_position
+    and results.state == state_reached(source, stream)
+    and results.totals.keys() == source.counters
+    and results.longest.keys() == source.spans
+    and (every name, total in results.totals {
+      total == total_of(source, stream, name) + amount_in(ending, name)
+    })
+    and every name, longest in results.longest {
+      marks = all_marks(source, stream, name) + marks_of(ending, name, end, end)
+      longest == longest_span(marks + [Mark { edge: :close, at: end }])
+    }
 }

@@ -19,6 +19,8 @@ pub spec fn Results.are_so_far(self, machine: Machine, symbols: [u8]) -> Bool {
   from = machine.start
   symbols.size <= max_position
     and @state == machine.states[state_after(machine, from, symbols)]
+    and @totals.keys() == machine.counters
+    and @longest.keys() == machine.spans
     and (every counter, name in machine.counters {
       @totals.get(name) is some(total) and total == count_in(machine, from, symbols, counter)
     })
@@ -36,6 +38,8 @@ pub spec fn Results.are_final(self, machine: Machine, stream: [u8]) -> Bool {
   ending = machine.endings[state]
   end <= max_position
     and @state == machine.states[state]
+    and @totals.keys() == machine.counters
+    and @longest.keys() == machine.spans
     and (every counter, name in machine.counters {
       @totals.get(name) is some(total)
         and total == count_in(machine, from, stream, counter) + added(ending.adds, counter)
@@ -107,6 +111,7 @@ proof fn closing_finds_longest(marks: [Mark], ending: [Mark], close: Mark) {
 fn named<T: Plain>(names: [Text], values: [T]) -> Map<Text, T> {
   require names.size == values.size
   proved require are_distinct(names)
+  claim result.keys() == names
   claim every index, name in names {
     result.get(name) is some(value) and identical(value, values[index])
   }
