@@ -7,6 +7,7 @@ import ./pass { marked }
 import ./range { Position }
 import ./spans { Edge }
 import ./tables { Action, Ending, Row, Table, TableError }
+import ./validity { are_valid, has_state, is_complete, is_used, is_valid }
 
 // A table that has been checked, and is ready to run.
 pub type Machine {
@@ -102,15 +103,11 @@ spec fn are_first_rows(chosen: [Size; 256], rows: [Row], state: Str) -> Bool {
 }
 
 pub fn Machine.new(source: Table) -> Machine fails TableError {
+  claim succeeds == is_valid(source)
   claim if succeeds { result.follows(source) }
 
-  states = Set.of(source.rows.map(row => row.from)).keys()
-  names = Names {
-    states: numbered(states),
-    counters: numbered(source.counters),
-    spans: numbered(source.spans),
-  }
-
+  names = Names.of(source)
+  states = names.states.keys()
   start = names.state(source.start)
   steps = steps_of(source.rows, names)
   endings = endings_by_state(source.endings, names)
@@ -142,6 +139,10 @@ internal fn Machine.step(self, state: Size, symbol: u8) -> read Step {
 }
 
 fn steps_of(rows: [Row], names: Names) -> List<Step> fails TableError {
+  claim succeeds == every row in rows {
+    names.states.has(row.to) and are_valid(row.actions, names.counters.keys(), names.spans.keys())
+  }
+
   claim if succeeds { result.size == rows.size }
   claim if succeeds {
     every step in result {
@@ -166,6 +167,12 @@ fn steps_of(rows: [Row], names: Names) -> List<Step> fails TableError {
 
 // If a state has several endings, they run as one.
 fn endings_by_state(endings: [Ending], names: Names) -> List<Changes> fails TableError {
+  claim succeeds
+    == ((every ending in endings { names.states.has(ending.state) })
+      and every name in names.states.keys() {
+        are_valid(ending_actions(endings, name), names.counters.keys(), names.spans.keys())
+      })
+
   claim if succeeds { result.size == names.states.size }
   claim if succeeds {
     every changes in result { changes.fit(names.counters.size, names.spans.size) }
@@ -196,6 +203,11 @@ fn endings_by_state(endings: [Ending], names: Names) -> List<Changes> fails Tabl
 }
 
 fn rows_by_state(rows: [Row], names: Names) -> List<[Size; 256]> fails TableError {
+  proved require every row in rows { names.states.has(row.from) }
+  claim succeeds
+    == ((every name in names.states.keys() { is_complete(rows, name) })
+      and every index in 0..rows.size { is_used(rows, index) })
+
   claim if succeeds { result.size == names.states.size }
   claim if succeeds {
     every state, name in names.states.keys() { are_first_rows(result[state], rows, name) }
@@ -224,6 +236,7 @@ spec fn are_rows_from(indexes: [Size], rows: [Row], state: Str) -> Bool {
 // For each symbol, finds the first of one state's rows that matches it.
 fn choose_rows(state: Str, rows: [Row], candidates: [Size]) -> [Size; 256] fails TableError {
   proved require are_rows_from(candidates, rows, state)
+  claim succeeds == (is_complete(rows, state) and every row in candidates { is_used(rows, row) })
   claim if succeeds {
     every row in result { row < rows.size }
   }
@@ -233,9 +246,14 @@ fn choose_rows(state: Str, rows: [Row], candidates: [Size]) -> [Size; 256] fails
   var chosen: [Size; 256] = [0; 256]
   for code in 0..256 {
     symbol = u8(code)
-    chosen[code] =
-      candidates.first_where(row => rows[row].on.has(symbol)) else fail :no_row(state, symbol)
+    first = candidates.first_where(row => rows[row].on.has(symbol))
+    prove (first is none) == (first_row(rows, state, symbol) is none)
+    chosen[code] = first else fail :no_row(state, symbol)
   }
+
+  prove are_first_rows(chosen, rows, state)
+  prove every symbol: u8 { first_row(rows, state, symbol) == chosen[symbol] }
+  prove every row in candidates { is_used(rows, row) == chosen.has(row) }
 
   if candidates.first_where(row => not chosen.has(row)) is some(row) { fail :unused_row(row) }
   chosen
@@ -252,8 +270,25 @@ spec fn is_numbered(indexes: Map<Text, Size>) -> Bool {
   every index, name in indexes.keys() { indexes.get(name) == index }
 }
 
+fn Names.of(source: Table) -> Names fails TableError {
+  claim succeeds == (are_distinct(source.counters) and are_distinct(source.spans))
+  claim if succeeds {
+    result.counters.keys() == source.counters
+      and result.spans.keys() == source.spans
+      and (every row in source.rows { result.states.has(row.from) })
+      and every name in result.states.keys() { has_state(source.rows, name) }
+  }
+
+  Names {
+    states: numbered(Set.of(source.rows.map(row => row.from)).keys()),
+    counters: numbered(source.counters),
+    spans: numbered(source.spans),
+  }
+}
+
 fn numbered(names: [Text]) -> Map<Text, Size> fails TableError {
-  claim if succeeds { are_distinct(names) and result.size == names.size }
+  claim succeeds == are_distinct(names)
+  claim if succeeds { result.size == names.size }
   claim if succeeds {
     every _, index in result { index < names.size }
   }
@@ -281,6 +316,7 @@ fn Names.span(self, name: Str) -> Size fails TableError {
 }
 
 fn Names.changes(self, actions: [Action]) -> Changes fails TableError {
+  claim succeeds == are_valid(actions, @counters.keys(), @spans.keys())
   claim if succeeds { result.fit(@counters.size, @spans.size) }
   claim if succeeds { result.carry_out(actions, @counters.keys(), @spans.keys()) }
 
