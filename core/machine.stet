@@ -106,6 +106,12 @@ pub fn Machine.new(source: Table) -> Machine fails TableError {
   claim succeeds == is_valid(source)
   claim if succeeds { result.follows(source) }
 
+  // All of the table is hashed, just as it's written. A summary keeps its counts by position, so
+  // even the order of the names matters.
+  claim if succeeds {
+    result.signature.digest == sha256.sha256(json.encode(source))
+  }
+
   names = Names.of(source)
   states = names.states.keys()
   start = names.state(source.start)
@@ -130,6 +136,12 @@ pub fn Machine.new(source: Table) -> Machine fails TableError {
     endings,
     signature,
   }
+}
+
+// The text that's hashed holds the whole table, so only a collision in SHA-256 could give two
+// different tables one signature.
+pub proof fn hashed_text_loses_nothing(source: Table) {
+  claim json.try_decode<Table>(json.encode(source)) == source
 }
 
 internal fn Machine.step(self, state: Size, symbol: u8) -> read Step {

@@ -50,6 +50,7 @@ pub fn Summary.of(machine: Machine, start: Int, symbols: [u8]) -> Summary fails 
   claim fails == (start < 0 or end > max_position)
   claim if fails { fails :out_of_range }
   claim if succeeds { result.range.start == start and result.range.end == end }
+  claim if succeeds { result.signature == machine.signature }
   claim every stream: List<u8> {
     if succeeds and 0 <= start and end <= stream.size and stream[start..end] == symbols {
       result.describes(machine, stream)
@@ -85,6 +86,8 @@ pub fn Summary.join(self, other: Summary) -> Summary fails Refusal {
       :out_of_range | :past_end(_) | :other_length(_) => false
     }
   }
+
+  claim if succeeds { result.signature == @signature }
 
   // No symbol is lost, made up or counted twice.
   claim if succeeds {
