@@ -3,15 +3,26 @@
 import ./chunkcount { Machine, Position, Range, Report, Summary, Table, Tally }
 import ./core/agreement
 import ./core/meaning { are_final_results, are_results_so_far }
+import ./core/span_bounds { spans_lie_within }
+import ./core/validity { is_valid }
 
 // Goes from a table as its user wrote it to a report. Whichever chunks arrive, in any order, the
 // results are what that table finds in one pass.
 pub fn count_by_table(source: Table, stream: List<u8>, chunks: [Range]) -> Report {
   require every chunk in chunks { chunk.start <= chunk.end <= stream.size }
+  claim succeeds == is_valid(source)
   claim if succeeds and result is :final(results) { are_final_results(results, source, stream) }
   claim if succeeds and result is :partial(partial) {
     partial.counted <= stream.size
       and are_results_so_far(partial.so_far, source, stream[..partial.counted])
+  }
+
+  // Any span that's reported can be cut out of the stream.
+  claim if succeeds {
+    match result {
+      :final(results) => spans_lie_within(results, stream.size)
+      :partial(partial) => spans_lie_within(partial.so_far, partial.counted)
+    }
   }
 
   machine = Machine(source)
@@ -19,10 +30,12 @@ pub fn count_by_table(source: Table, stream: List<u8>, chunks: [Range]) -> Repor
 
   proof if report is :final(results) {
     agreement.final_results_agree(results, machine, source, stream)
+    span_bounds.final_spans_fit(results, source, stream)
   }
 
   proof if report is :partial(partial) {
     agreement.results_so_far_agree(partial.so_far, machine, source, stream[..partial.counted])
+    span_bounds.spans_so_far_fit(partial.so_far, source, stream[..partial.counted])
   }
 
   report

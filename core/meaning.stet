@@ -42,6 +42,8 @@ internal spec fn marks_of(
 }
 
 internal spec fn marks_before(actions: [Action], span: Str, at: Position) -> [Mark] {
+  claim every mark in result { mark.at == at }
+
   last = actions.last() else return []
   earlier = marks_before(actions[..actions.size - 1], span, at)
   match last {
@@ -53,6 +55,8 @@ internal spec fn marks_before(actions: [Action], span: Str, at: Position) -> [Ma
 }
 
 internal spec fn marks_after(actions: [Action], span: Str, at: Position) -> [Mark] {
+  claim every mark in result { mark.at == at }
+
   last = actions.last() else return []
   earlier = marks_after(actions[..actions.size - 1], span, at)
   match last {

@@ -59,6 +59,10 @@ fn longer(earlier: Range?, later: Range?) -> Range? {
 
 // Where the span that's open after these marks began. Opening an open span changes nothing.
 spec fn open_since(marks: [Mark]) -> Position? {
+  claim if result is some(start) {
+    any mark in marks { mark.at == start }
+  }
+
   last = try marks.last()
   if last.edge is :open { open_since(marks[..marks.size - 1]) else last.at } else { none }
 }
