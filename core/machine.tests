@@ -47,6 +47,15 @@ test "a row that could never count is refused" {
   expect Machine(with_rows([Row { ..idle(), on: :between('z', 'a') }, idle()])) fails :unused_row(0)
 }
 
+test "a table's error names the state, row or counter that's at fault, when it isn't the first" {
+  busy = Row { from: "busy", on: :other, to: "idle" }
+  expect Machine(with_rows([idle(), Row { ..busy, on: :between(0, 6) }])) fails :no_row("busy", 7)
+  expect Machine(with_rows([idle(), busy, busy])) fails :unused_row(2)
+
+  heavy = with_rows([idle([:add("n", Int.min_value()), :add("n", -1)])])
+  expect Machine(Table { ..heavy, counters: ["m", "n"] }) fails :amount_too_large("n")
+}
+
 test "a row's amounts are added up exactly" {
   most = Action.add("n", Int.max_value())
   machine = Machine(with_rows([idle([most, :add("n", 1), :add("n", -2)])]))

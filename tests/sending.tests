@@ -21,6 +21,8 @@ test "a summary that couldn't be joined safely isn't read" {
     (`"state":1`, `"state":2`),
     (`"start":0`, `"start":9`),
     (`"states":2`, `"states":3`),
+    (`"spans":1`, `"spans":2`),
+    (`"counts":["0",`, `"counts":["-170141183460469231731687303715884105728",`),
     (`"counts":["0","0"]`, `"counts":["0"]`),
     (`"counts":["0",`, `"counts":["170141183460469231731687303715884105727",`),
   )
