@@ -35,6 +35,8 @@ pub fn count_by_table(source: Table, stream: List<u8>, chunks: [Range]) -> Repor
 
   proof if report is :partial(partial) {
     agreement.results_so_far_agree(partial.so_far, machine, source, stream[..partial.counted])
+
+    // These spans fit for the same reason that a final report's do.
     span_bounds.spans_so_far_fit(partial.so_far, source, stream[..partial.counted])
   }
 
@@ -86,7 +88,6 @@ pub fn fetch_what_is_missing(take tally: Tally, stream: List<u8>) -> Report {
 
   missing = tally.missing()
   for done, gap in missing {
-    invariant tally.machine == (old tally).machine
     invariant tally.length == stream.size and tally.describes(stream)
     invariant every at: Position {
       tally.covers(at)

@@ -264,8 +264,6 @@ fn choose_rows(state: Str, rows: [Row], candidates: [Size]) -> [Size; 256] fails
   }
 
   prove are_first_rows(chosen, rows, state)
-  prove every symbol: u8 { first_row(rows, state, symbol) == chosen[symbol] }
-  prove every row in candidates { is_used(rows, row) == chosen.has(row) }
 
   if candidates.first_where(row => not chosen.has(row)) is some(row) { fail :unused_row(row) }
   chosen

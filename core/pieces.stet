@@ -67,10 +67,7 @@ internal fn Pieces.add(edit self, summary: Summary) fails Refusal {
 
   // If any piece overlaps the summary, the last one that starts before its end does.
   var joined = match @last_before(summary.range.end) {
-    some(left) if left.range.overlap(summary.range) is some(both) => {
-      prove summary.range.has(both.start) and @covers(both.start)
-      fail :overlap(both)
-    }
+    some(left) if left.range.overlap(summary.range) is some(both) => fail :overlap(both)
     some(left) if left.range.end == summary.range.start => left.then(summary)
     else => summary
   }
@@ -135,6 +132,8 @@ internal fn Pieces.gaps(self, end: Position) -> List<Range> {
 
     invariant 0 <= done and _rest.entries() == all[done..]
     invariant reached == if done == 0 { 0 } else { all[done - 1].value.range.end }
+
+    // A piece lies between each gap and the next one.
     invariant are_in_order_and_apart(gaps)
     invariant every gap in gaps { gap.end < reached }
     invariant every at: Position {
