@@ -1,0 +1,21 @@
+// Generated tables are nearly always refused, so these tests take the laws through a real one.
+
+import ./tests/samples
+
+const stream: List<u8> = copy "one three a".bytes
+
+test "a table's chunks give a partial report, and then a final one" {
+  var chunks: List<Range> = [Range { start: 0, end: 6 }, Range { start: 5, end: 11 }]
+  expect count_by_table(samples.words(), stream, chunks) is :partial(partial)
+    and partial.counted == 6
+
+  chunks.push(Range { start: 6, end: 11 })
+  expect count_by_table(samples.words(), stream, chunks) is :final(results)
+    and results.longest["word"] == Range { start: 4, end: 9 }
+}
+
+test "fetching the gaps on both sides of a chunk finishes a tally" {
+  var tally = Tally(Machine(samples.words()), stream.size)
+  tally.add(Summary.of(tally.machine, 2, stream[2..6]))
+  expect fetch_what_is_missing(tally, stream) is :final(results) and results.totals["words"] == 3
+}
