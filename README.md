@@ -88,20 +88,26 @@ A summary's size is the states times the counters and spans, however long its ch
 Starting states share their work once they lead to the same state, so most machines read a chunk about once, at 100 to 200 MB/s on one core when we measured it. States that never meet, such as inside and outside quotes, each cost a reading.
 
 ## What's proved
-The spec functions in core/pass.stet, core/spans.stet and core/results.stet define one sequential pass of a checked machine. For every machine and stream, and for calls that return:
-- A chunk's summary says what that pass does from each state, and so does any join of such summaries, in any grouping.
-- A tally of them reports that pass's totals, longest spans and last state, whatever order they came in. A partial report does so for the symbols before the first gap.
-- A tally refuses a chunk exactly when it overlaps an accepted one, reaches past the end or carries another table's signature. A refusal changes nothing.
-- Two summaries with the same signature join exactly when they're neighbors or one is empty. A length is refused exactly when it differs from an earlier one or cuts off an accepted chunk.
+core/meaning.stet defines one sequential pass of a table as you wrote it, and `longest_span` in core/spans.stet says which span wins. proved.stet ties the calls together, from a table to its report. For every table and stream, and for calls that return:
+- A table is accepted unless it has an unknown or repeated name, a state with no row for some symbol, a row that can never match, or a step that adds more than an Int holds (core/validity.stet).
+- Its machine starts in the table's start state, takes the first row that matches, and does just what that row's actions and the last state's endings say.
+- A chunk's summary says what one pass does from each state, and so does any join of such summaries, in any grouping.
+- A tally of them reports that pass's totals, longest spans and last state, under just the table's names, whatever order they came in. A partial report does so for the symbols before the first gap.
+- A reported span never runs backward, or past the symbols that were counted.
+- A tally refuses a chunk exactly when it overlaps an accepted one, reaches past the end or carries another table's signature. It refuses a length exactly when that differs from an earlier one or cuts off an accepted chunk. A refusal changes nothing.
+- Two summaries join exactly when they have the same signature, and they're neighbors or one is empty.
 - Each `Refusal` gives a true reason, with the right range or length in it.
+- A summary carries its table's signature, also after a join. That holds the SHA-256 of a text from which the whole table can be read back.
 - A report is final exactly when the length is known and accepted chunks cover all of it.
 - The missing ranges hold exactly the positions that no accepted chunk covers, up to the length, or else up to the furthest chunk. They're in order, and each gap is listed once and whole. If the length is known and you fetch each of them, none is refused, and the report is then final.
-- No index is out of range, and no join overflows.
+- No index in the package is out of range, and no join overflows.
+
+The proofs stop at what you supply. They take it that each summary was made from the same stream, at the position that you gave, and hasn't been altered since. That different tables never share a signature also rests on SHA-256 having no collision.
 
 ## What's only tested or checked
-- That a machine does what its table says, and that bad tables are refused. Random tables, streams, cuts and orders are compared with a plain pass that reads the table itself.
-- That different tables have different signatures, which rests on SHA-256.
+- That those definitions say what this page does. Random tables, streams, cuts and orders are compared with a separate plain pass, beside examples that were worked out by hand.
+- Which `TableError` a bad table gets, and the name or row in it.
 - That summaries read back from bytes and JSON.
 - The demo, on files of up to 100 MB from Python's CSV writer.
 
-Adding a row's amount to a counter is checked for overflow as it runs, though no stream is long enough to cause one.
+Three things are checked at run time. A summary that's read is refused unless it can be joined safely. Adding an amount to a counter is checked for overflow, though no stream is long enough to cause one. Reading a chunk checks that each block was run from every state in use, which is also proved.
