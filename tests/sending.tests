@@ -1,5 +1,6 @@
 import bytes
 import chunkcount { Machine, Summary, Tally }
+import codec
 import json
 import ./samples
 
@@ -13,6 +14,25 @@ test "summaries that were sent as bytes or JSON still join" {
   left = bytes.try_decode<Summary>(bytes.encode(chunk(0, 8))) else panic("it reads back")
   right = json.decode<Summary>(json.encode(chunk(8, text.size)))
   expect left.join(right) == chunk(0, text.size)
+}
+
+// These were written by an earlier version, for the words of "one three a" at position 100.
+const sample_hex = "83c6366dcb0ef684d1032d3d5681f9ac010201582075b8220f5eec19d95a04b2d3"
+  + "adb609f9265f61c38a002bd3d557ccdedd14a038a203c74aecd07ae201a1026ec5"
+  + "2ad7186483bb4bfc6e36af82241ff461186d1868186e1867610301a1026ec52ad7"
+  + "e083bb4bfc6e36af82241ff461186d1868186e1867610282241ff461186f1864"
+
+const sample_json = `{"range":{"start":100,"end":111},"signature":`
+  + `{"digest":"dbgiD17sGdlaBLLTrbYJ+SZfYcOKACvT1VfM3t0UoDg=","states":2,"counters":1,"spans":1},`
+  + `"effects":[{"state":1,"counts":["3"],"tracks":[{"first_open":100,`
+  + `"rest":{"first_close":103,"longest":{"start":104,"end":109},"last_open":110}}]},`
+  + `{"state":1,"counts":["2"],"tracks":[{`
+  + `"rest":{"first_close":103,"longest":{"start":104,"end":109},"last_open":110}}]}]}`
+
+test "what an earlier version sent is still the same table's summary" {
+  summary = Summary.of(Machine(samples.words()), 100, "one three a")
+  expect json.decode<Summary>(sample_json) == summary
+  expect codec.from_hex(sample_hex) is some(sent) and bytes.try_decode<Summary>(sent) == summary
 }
 
 test "a summary that couldn't be joined safely isn't read" {
