@@ -51,6 +51,22 @@ test "a summary that couldn't be joined safely isn't read" {
   expect json.try_decode<Summary>(sent.replace(good, bad)) is none
 }
 
+test "a summary isn't read if a span in it could run backward, or out of its chunk" {
+  (good, bad) = each(
+    (`"first_open":100`, `"first_open":99`),
+    (`"first_open":100`, `"first_open":104`),
+    (`"first_close":103`, `"first_close":903`),
+    (`"start":104`, `"start":4`),
+    (`"start":104`, `"start":110`),
+    (`"end":109`, `"end":909`),
+    (`"last_open":110`, `"last_open":10`),
+    (`"last_open":110`, `"last_open":112`),
+  )
+
+  expect sample_json.contains(good)
+  expect json.try_decode<Summary>(sample_json.replace(good, bad)) is none
+}
+
 test "a summary with a damaged byte never causes a panic" {
   sent = bytes.encode(chunk(8, text.size))
   var started = Tally(Machine(samples.quotes()), text.size)
