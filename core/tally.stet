@@ -6,6 +6,7 @@ import ./pieces { Pieces }
 import ./range { Position, Range, are_in_order_and_apart }
 import ./refusal { Refusal }
 import ./results { Results }
+import ./span_bounds { spans_lie_within }
 import ./summary { Summary }
 
 pub type Tally {
@@ -139,6 +140,12 @@ pub fn Tally.report(self) -> Report {
       partial.counted <= stream.size
         and partial.so_far.are_so_far(@machine, stream[..partial.counted])
     }
+  }
+
+  // Any span that's reported can be cut out of the stream, even if a summary was damaged.
+  claim match result {
+    :final(results) => @length is some(length) and spans_lie_within(results, length)
+    :partial(partial) => spans_lie_within(partial.so_far, partial.counted)
   }
 
   (counted, effect) = match @pieces.prefix() {
