@@ -80,7 +80,7 @@ When the stream ends, the table's `endings` for its last state run, such as `End
 
 A refusal is a failure of type `Refusal`. An empty chunk is accepted anywhere, and changes nothing.
 
-To send a summary to another program that has the same table, use `bytes.encode` or `json.encode`. Reading one checks that it can be joined safely, but not that its numbers are true, so use a channel and workers that you trust. Nor can a tally tell that a chunk came from a different stream.
+To send a summary to another program that has the same table, use `bytes.encode` or `json.encode`. Reading one checks that it can be joined safely and that its spans lie within its chunk, but not that its numbers are true, so use a channel and workers that you trust. Nor can a tally tell that a chunk came from a different stream.
 
 ## Cost
 A summary's size is the states times the counters and spans, however long its chunk is. A tally keeps one for each unbroken range, and adds one in logarithmic time.
@@ -93,7 +93,7 @@ core/meaning.stet defines one sequential pass of a table as you wrote it, and `l
 - Its machine starts in the table's start state, takes the first row that matches, and does just what that row's actions and the last state's endings say.
 - A chunk's summary says what one pass does from each state, and so does any join of such summaries, in any grouping.
 - A tally of them reports that pass's totals, longest spans and last state, under just the table's names, whatever order they came in. A partial report does so for the symbols before the first gap.
-- A reported span never runs backward, or past the symbols that were counted.
+- A reported span never runs backward, or past the symbols that were counted, even if a summary was altered.
 - A tally refuses a chunk exactly when it overlaps an accepted one, reaches past the end or carries another table's signature. It refuses a length exactly when that differs from an earlier one or cuts off an accepted chunk. A refusal changes nothing.
 - Two summaries join exactly when they have the same signature, and they're neighbors or one is empty.
 - Each `Refusal` gives a true reason, with the right range or length in it.
@@ -102,7 +102,7 @@ core/meaning.stet defines one sequential pass of a table as you wrote it, and `l
 - The missing ranges hold exactly the positions that no accepted chunk covers, up to the length, or else up to the furthest chunk. They're in order, and each gap is listed once and whole. If the length is known and you fetch each of them, none is refused, and the report is then final.
 - No index in the package is out of range, and no join overflows.
 
-The proofs stop at what you supply. They take it that each summary was made from the same stream, at the position that you gave, and hasn't been altered since. That different tables never share a signature also rests on SHA-256 having no collision.
+The proofs stop at what you supply. Those about one pass take it that each summary was made from the same stream, at the position that you gave, and hasn't been altered since. That different tables never share a signature also rests on SHA-256 having no collision.
 
 ## What's only tested or checked
 - That those definitions say what this page does. Random tables, streams, cuts and orders are compared with a separate plain pass, beside examples that were worked out by hand.
@@ -110,4 +110,4 @@ The proofs stop at what you supply. They take it that each summary was made from
 - That summaries read back from bytes and JSON.
 - The demo, on files of up to 100 MB from Python's CSV writer.
 
-Three things are checked at run time. A summary that's read is refused unless it can be joined safely. Adding an amount to a counter is checked for overflow, though no stream is long enough to cause one. Reading a chunk checks that each block was run from every state in use, which is also proved.
+Three things are checked at run time. A summary that's read is refused unless it can be joined safely and its spans lie in order within its chunk. Adding an amount to a counter is checked for overflow, though no stream is long enough to cause one. Reading a chunk checks that each block was run from every state in use, which is also proved.

@@ -3,7 +3,7 @@
 import ./chunkcount { Machine, Position, Range, Report, Summary, Table, Tally }
 import ./core/agreement
 import ./core/meaning { are_final_results, are_results_so_far }
-import ./core/span_bounds { spans_lie_within }
+import ./core/results { spans_lie_within }
 import ./core/validity { is_valid }
 
 // Goes from a table as its user wrote it to a report. Whichever chunks arrive, in any order, the
@@ -30,14 +30,10 @@ pub fn count_by_table(source: Table, stream: List<u8>, chunks: [Range]) -> Repor
 
   proof if report is :final(results) {
     agreement.final_results_agree(results, machine, source, stream)
-    span_bounds.final_spans_fit(results, source, stream)
   }
 
   proof if report is :partial(partial) {
     agreement.results_so_far_agree(partial.so_far, machine, source, stream[..partial.counted])
-
-    // These spans fit for the same reason that a final report's do.
-    span_bounds.spans_so_far_fit(partial.so_far, source, stream[..partial.counted])
   }
 
   report

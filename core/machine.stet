@@ -53,12 +53,19 @@ internal const max_amount: i128 = 1 << 63
 // The edges are in the order that they happen.
 internal type Changes { internal readonly adds: List<Add>, internal readonly edges: List<SpanEdge> }
   claim every counter: Size { -max_amount <= added(@adds, counter) <= max_amount }
+  claim are_late_edges_last(@edges)
 
 internal data Add { counter: Size, amount: Int }
 internal data SpanEdge { span: Size, edge: Edge, is_after: Bool }
 
 internal spec fn added(adds: [Add], counter: Int) -> Int {
   adds.sum(add => if add.counter == counter { add.amount } else { 0 })
+}
+
+internal spec fn are_late_edges_last(edges: [SpanEdge]) -> Bool {
+  every at in 1..edges.size {
+    if edges[at - 1].is_after { edges[at].is_after }
+  }
 }
 
 internal spec fn Changes.fit(self, counters: Int, spans: Int) -> Bool {

@@ -14,7 +14,7 @@ internal spec fn state_after(machine: Machine, from: Size, symbols: [u8]) -> Siz
 }
 
 // What the last of these symbols does.
-spec fn last_changes(machine: Machine, from: Size, symbols: [u8]) -> Changes {
+internal spec fn last_changes(machine: Machine, from: Size, symbols: [u8]) -> Changes {
   require from < machine.states.size, symbols.size > 0
 
   last = symbols.size - 1

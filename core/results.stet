@@ -4,6 +4,7 @@ import ./effect { Effect }
 import ./machine { Machine, added, are_distinct }
 import ./pass { count_in, marked, marks_in, state_after }
 import ./range { Position, Range, max_position }
+import ./span_bounds { ending_fits }
 import ./spans { Mark, Track, longest_span, track_finds_longest, track_of, tracks_join }
 
 pub data Results {
@@ -51,9 +52,19 @@ pub spec fn Results.are_final(self, machine: Machine, stream: [u8]) -> Bool {
     }
 }
 
+pub spec fn spans_lie_within(results: Results, end: Int) -> Bool {
+  every _, longest in results.longest {
+    if longest is some(span) { span.start <= span.end <= end }
+  }
+}
+
 internal fn Results.of(machine: Machine, effect: Effect) -> Results {
   require effect.state < machine.states.size
   require effect.counts.size == machine.counters.size, effect.tracks.size == machine.spans.size
+  claim every end: Position {
+    if every track in effect.tracks { track.lies_within(0, end) } { spans_lie_within(result, end) }
+  }
+
   claim every symbols: List<u8> {
     if effect.is_pass(machine, machine.start, 0, symbols) { result.are_so_far(machine, symbols) }
   } by {
@@ -75,6 +86,8 @@ internal fn Results.of(machine: Machine, effect: Effect) -> Results {
 internal fn Results.at_end(machine: Machine, effect: Effect, end: Position) -> Results {
   require effect.state < machine.states.size
   require effect.counts.size == machine.counters.size, effect.tracks.size == machine.spans.size
+  proved require every track in effect.tracks { track.lies_within(0, end) }
+  claim spans_lie_within(result, end)
   claim every stream: List<u8> {
     if stream.size == end and effect.is_pass(machine, machine.start, 0, stream) {
       result.are_final(machine, stream)
@@ -96,6 +109,11 @@ internal fn Results.at_end(machine: Machine, effect: Effect, end: Position) -> R
 
   var ended = copy effect
   ended.apply(machine.endings[effect.state], end, end)
+
+  prove every span, track in ended.tracks { track.lies_within(0, end) } by {
+    ending_fits(effect.tracks[span], machine.endings[effect.state].edges, end, span)
+  }
+
   for edit track in ended.tracks { track = track.then(Track.of(Mark { edge: :close, at: end })) }
   Results.of(machine, ended)
 }

@@ -1,63 +1,75 @@
 // Proves that a span never runs backward or past the symbols that were counted, whatever the table
 // says, so that a caller can slice the stream with it.
 
-import ./meaning { all_marks, are_final_results, are_results_so_far, ending_actions, marks_of }
-import ./range { max_position }
-import ./results { Results }
-import ./spans { Mark, longest_span }
-import ./tables { Table }
+import ./effect { Effect }
+import ./machine { Machine, SpanEdge, are_late_edges_last }
+import ./pass { last_changes, marked, marks_in }
+import ./range { Position, max_position }
+import ./spans { Mark, Track, track_of }
 
-pub spec fn spans_lie_within(results: Results, end: Int) -> Bool {
-  every _, longest in results.longest {
-    if longest is some(span) { span.start <= span.end <= end }
+internal proof fn pass_fits(
+  effect: Effect,
+  machine: Machine,
+  from: Size,
+  start: Position,
+  symbols: [u8],
+) {
+  require effect.is_pass(machine, from, start, symbols)
+  claim every track in effect.tracks { track.lies_within(start, start + symbols.size) }
+
+  prove every span, track in effect.tracks { track.lies_within(start, start + symbols.size) } by {
+    marks_are_in_order(machine, from, start, symbols, span)
+    track_fits(marks_in(machine, from, start, symbols, span), start, start + symbols.size)
   }
 }
 
-pub proof fn final_spans_fit(results: Results, source: Table, stream: [u8]) {
-  require are_final_results(results, source, stream)
-  claim spans_lie_within(results, stream.size)
+// All that an ending does happens at the stream's end.
+internal proof fn ending_fits(track: Track, edges: [SpanEdge], end: Position, span: Int) {
+  require track.lies_within(0, end), are_late_edges_last(edges)
+  claim track.then(track_of(marked(edges, end, end, span))).lies_within(0, end)
 
-  end = stream.size
-  ending = ending_actions(source.endings, results.state)
-  prove every name, longest in results.longest {
-    if longest is some(span) { span.start <= span.end <= end }
-  } by {
-    marks_are_in_order(source, stream, name)
-    marks = all_marks(source, stream, name) + marks_of(ending, name, end, end)
-    longest_fits(marks + [Mark { edge: :close, at: end }], end)
-  }
+  step_is_in_order(edges, end, end, span)
+  track_fits(marked(edges, end, end, span), end, end)
 }
 
-pub proof fn spans_so_far_fit(results: Results, source: Table, symbols: [u8]) {
-  require are_results_so_far(results, source, symbols)
-  claim spans_lie_within(results, symbols.size)
-
-  prove every name, longest in results.longest {
-    if longest is some(span) { span.start <= span.end <= symbols.size }
-  } by {
-    marks_are_in_order(source, symbols, name)
-    longest_fits(all_marks(source, symbols, name), symbols.size)
-  }
-}
-
-spec fn are_in_order(marks: [Mark], end: Int) -> Bool {
+spec fn are_in_order(marks: [Mark], start: Int, end: Int) -> Bool {
   every later, mark in marks {
-    mark.at <= end and every earlier in 0..later { marks[earlier].at <= mark.at }
+    start <= mark.at <= end and every earlier in 0..later { marks[earlier].at <= mark.at }
   }
 }
 
-proof fn marks_are_in_order(source: Table, symbols: [u8], span: Str) {
-  require symbols.size <= max_position
-  claim are_in_order(all_marks(source, symbols, span), symbols.size)
+proof fn marks_are_in_order(
+  machine: Machine,
+  from: Size,
+  start: Position,
+  symbols: [u8],
+  span: Int,
+) {
+  require from < machine.states.size, start + symbols.size <= max_position
+  claim are_in_order(marks_in(machine, from, start, symbols, span), start, start + symbols.size)
 
   if not symbols.is_empty() {
-    marks_are_in_order(source, symbols[..symbols.size - 1], span)
+    end = start + symbols.size
+    marks_are_in_order(machine, from, start, symbols[..symbols.size - 1], span)
+    step_is_in_order(last_changes(machine, from, symbols).edges, end - 1, end, span)
   }
 }
 
-proof fn longest_fits(marks: [Mark], end: Int) {
-  require are_in_order(marks, end)
-  claim if longest_span(marks) is some(span) { span.start <= span.end <= end }
+proof fn step_is_in_order(edges: [SpanEdge], before: Position, after: Position, span: Int) {
+  require are_late_edges_last(edges), before <= after
 
-  if not marks.is_empty() { longest_fits(marks[..marks.size - 1], end) }
+  spec end = if edges.last() is some(last) and last.is_after { after } else { before }
+
+  claim are_in_order(marked(edges, before, after, span), before, end)
+
+  if not edges.is_empty() {
+    step_is_in_order(edges[..edges.size - 1], before, after, span)
+  }
+}
+
+proof fn track_fits(marks: [Mark], start: Position, end: Position) {
+  require are_in_order(marks, start, end), start <= end
+  claim track_of(marks).lies_within(start, end)
+
+  if marks.last() is some(last) { track_fits(marks[..marks.size - 1], start, last.at) }
 }

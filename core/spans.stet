@@ -45,6 +45,15 @@ pub fn Track.longest(self) -> Range? {
   longer(span_between(@first_open, rest.first_close), rest.longest)
 }
 
+// Whether its positions are in order, and none is before `start` or after `end`.
+pub fn Track.lies_within(self, start: Position, end: Position) -> Bool {
+  opened = @first_open else start
+  rest = @rest else return start <= opened <= end
+  closed = rest.first_close else opened
+  longest = rest.longest else Range { start: closed, end: closed }
+  start <= opened <= closed <= longest.start <= longest.end <= (rest.last_open else end) <= end
+}
+
 fn span_between(open: Position?, close: Position?) -> Range? {
   Range { start: try open, end: try close }
 }

@@ -7,6 +7,7 @@ import ./machine { Machine, Signature, max_amount }
 import ./range { Position, Range, max_position }
 import ./refusal { Refusal }
 import ./scan { are_passes, from_every_state }
+import ./span_bounds { pass_fits }
 
 // What one range of a stream does to a machine. Its size doesn't depend on the range's.
 pub type Summary {
@@ -27,6 +28,10 @@ pub type Summary {
     every count in effect.counts {
       -max_amount * (@range.end - @range.start) <= count <= max_amount * (@range.end - @range.start)
     }
+  }
+  // No span can run backward or out of the range, so nor can one in a report.
+  claim every effect in @effects {
+    every track in effect.tracks { track.lies_within(@range.start, @range.end) }
   }
 
 pub Summary is Equal
@@ -58,10 +63,18 @@ pub fn Summary.of(machine: Machine, start: Int, symbols: [u8]) -> Summary fails 
   }
 
   if start < 0 or symbols.size > max_position - start { fail :out_of_range }
+  effects = from_every_state(machine, start, symbols)
+
+  prove every from, effect in effects {
+    every track in effect.tracks { track.lies_within(start, end) }
+  } by {
+    pass_fits(effect, machine, from, start, symbols)
+  }
+
   Summary {
     range: Range { start, end: start + symbols.size },
     signature: machine.signature,
-    effects: from_every_state(machine, start, symbols),
+    effects,
   }
 }
 

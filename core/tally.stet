@@ -5,8 +5,7 @@ import ./machine { Machine }
 import ./pieces { Pieces }
 import ./range { Position, Range, are_in_order_and_apart }
 import ./refusal { Refusal }
-import ./results { Results }
-import ./span_bounds { spans_lie_within }
+import ./results { Results, spans_lie_within }
 import ./summary { Summary }
 
 pub type Tally {
