@@ -1,5 +1,5 @@
 #!/bin/sh
-# Runs the built demo on files that Python's csv module wrote, of up to 100 MB.
+# Runs the built demo on files of up to 100 MB, and compares it with Python's csv module.
 set -e
 
 work=$(mktemp -d)
@@ -46,3 +46,26 @@ check
 : > "$work/sample.csv"
 printf 'records: 0\nfields: 0\nunclosed quotes: 0\n' > "$work/expected"
 check
+
+# People write CSV that no writer would, so compare any jumble with what Python's reader finds.
+python3 - "$work" <<'PYTHON'
+import csv, io, random, subprocess, sys
+
+work = sys.argv[1]
+random.seed(1)
+
+def read(text):
+    return [row for row in csv.reader(io.StringIO(text, newline="")) if row]
+
+for _ in range(300):
+    text = "".join(random.choices('aa ,,""\r\n', k=random.randrange(40)))
+    with open(f"{work}/sample.csv", "w", newline="") as sample:
+        sample.write(text)
+    rows = read(text)
+    # An open quote swallows a line that's added.
+    unclosed = int(len(read(text + "\na")) == len(rows))
+    expected = [f"records: {len(rows)}", f"fields: {sum(map(len, rows))}",
+                f"unclosed quotes: {unclosed}"]
+    actual = subprocess.check_output([f"{work}/demo", f"{work}/sample.csv", "3"], text=True)
+    assert actual.splitlines()[:3] == expected, (text, actual, expected)
+PYTHON
