@@ -108,6 +108,6 @@ The proofs stop at what you supply. Those about one pass take it that each summa
 - That those definitions say what this page does. Random tables, streams, cuts and orders are compared with a separate plain pass, beside examples that were worked out by hand.
 - Which `TableError` a bad table gets, and the name or row in it.
 - That summaries read back from bytes and JSON.
-- The demo, on files of up to 100 MB from Python's CSV writer.
+- The demo, on files of up to 100 MB from Python's CSV writer, and against its reader on random text.
 
 Three things are checked at run time. A summary that's read is refused unless it can be joined safely and its spans lie in order within its chunk. Adding an amount to a counter is checked for overflow, though no stream is long enough to cause one. Reading a chunk checks that each block was run from every state in use, which is also proved.

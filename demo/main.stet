@@ -17,14 +17,18 @@ fn csv_table() -> Table {
     rows: [
       Row { from: "between", on: :one_of("\r\n"), to: "between" },
       Row { from: "between", on: :one_of(`"`), to: "quoted", actions: begin },
-      Row { from: "between", on: :one_of(","), to: "plain", actions: begin + next_field },
+      Row { from: "between", on: :one_of(","), to: "field", actions: begin + next_field },
       Row { from: "between", on: :other, to: "plain", actions: begin },
+      Row { from: "field", on: :one_of("\r\n"), to: "between", actions: [:close("record")] },
+      Row { from: "field", on: :one_of(`"`), to: "quoted" },
+      Row { from: "field", on: :one_of(","), to: "field", actions: next_field },
+      Row { from: "field", on: :other, to: "plain" },
+      // Past a field's start, a quote mark is just text, as in `5" long`.
       Row { from: "plain", on: :one_of("\r\n"), to: "between", actions: [:close("record")] },
-      Row { from: "plain", on: :one_of(`"`), to: "quoted" },
-      Row { from: "plain", on: :one_of(","), to: "plain", actions: next_field },
+      Row { from: "plain", on: :one_of(","), to: "field", actions: next_field },
       Row { from: "plain", on: :other, to: "plain" },
       // A doubled quote mark leaves this state and comes straight back.
-      Row { from: "quoted", on: :one_of(`"`), to: "plain" },
+      Row { from: "quoted", on: :one_of(`"`), to: "field" },
       Row { from: "quoted", on: :other, to: "quoted" },
     ],
     endings: [Ending { state: "quoted", actions: [:add("unclosed quotes", 1)] }],
