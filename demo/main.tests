@@ -1,3 +1,6 @@
+import system { FakeDisk }
+import tasks
+
 // The numbers of records, fields and unclosed quotes.
 fn totals_of(text: Str) -> List<i128> {
   machine = Machine(csv_table())
@@ -10,4 +13,22 @@ fn totals_of(text: Str) -> List<i128> {
 test "a quote mark only opens a quoted field at the field's start" {
   expect totals_of("nail,5\" long\nbolt,3\" long\nnut,1\n") == [3, 6, 0]
   expect totals_of("\"a\"b\"c,d\ne\n") == [2, 3, 0]
+}
+
+// Counts a file while another task changes it. The result is none if the demo gives up.
+fn totals_during(change: concurrent fn() fails io.Error) -> List<i128>? {
+  (tally, _) = tasks.all(() => some(tally_file("file.csv", 2)) catch _ { none }, () => change())
+  :final(results) = (try tally).report() else return none
+  results.totals.values()
+}
+
+test "a file that's replaced as it's read isn't mixed with the new one"
+    with Fs, Disk, FileInfo, FileControl = FakeDisk.new() {
+  (before, after) = ("a,b\n".repeat(8), "abcdefg\n".repeat(4))
+  io.save("file.csv", before)
+  io.save("new.csv", after)
+  simulate(only: [], () => {
+    totals = totals_during(() => io.rename("new.csv", "file.csv"))
+    expect totals is some(found) and (found == totals_of(before) or found == totals_of(after))
+  })
 }
