@@ -32,3 +32,19 @@ test "a file that's replaced as it's read isn't mixed with the new one"
     expect totals is some(found) and (found == totals_of(before) or found == totals_of(after))
   })
 }
+
+test "however a file is edited as it's read, final totals are those of one version of it"
+    with Fs, Disk, FileInfo, FileControl = FakeDisk.new() {
+  (before, after) = ("a,b\n".repeat(8), "abcdefg\n".repeat(each(0, 3, 4, 5)))
+  io.save("file.csv", before)
+  simulate(only: [], () => {
+    totals = totals_during(() => {
+      Fs.time += 1_000_000_000
+      Fs.write_file("file.csv", after)
+    })
+
+    if totals is some(found) {
+      expect found == totals_of(before) or found == totals_of(after)
+    }
+  })
+}
