@@ -35,25 +35,34 @@ fn csv_table() -> Table {
   }
 }
 
+// A tally can't tell one stream from another. So every chunk is read through one handle, in case
+// the file is replaced, and this fails if it's edited.
 fn tally_file(path: Path, chunk_size: Int) -> Tally {
   require chunk_size > 0
 
+  file = io.open(path)
+  file.fail_if_changed(() => tally_chunks(file, chunk_size))
+}
+
+fn tally_chunks(file: io.File, chunk_size: Int) -> Tally {
+  require chunk_size > 0
+
   machine = Machine(csv_table())
-  length = io.open(path).size()
+  length = file.size()
   starts = List.filled_by(length.ceil_div(chunk_size), index => index * chunk_size)
   cores.fold(
     starts,
     :any_order,
     Tally(machine, length),
-    start => summarize(machine, path, start, min(chunk_size, length - start)),
+    start => summarize(machine, file, start, min(chunk_size, length - start)),
     (edit tally, summary) => tally.add(summary),
   )
 }
 
 // If the file has shrunk, this summarizes less than was asked for, and the tally reports the gap.
-fn summarize(machine: Machine, path: Path, start: Size, size: Size) -> Summary {
+fn summarize(machine: Machine, file: io.File, start: Size, size: Size) -> Summary {
   var buffer = List.filled(size, u8(0))
-  filled = io.open(path).read_at(start, edit buffer)
+  filled = file.read_at(start, edit buffer)
   Summary.of(machine, start, buffer[..filled])
 }
 
