@@ -47,6 +47,14 @@ check
 printf 'records: 0\nfields: 0\nunclosed quotes: 0\n' > "$work/expected"
 check
 
+# These say that their size is 0, though they aren't empty.
+for file in /proc/version /dev/zero; do
+  status=0
+  "$work/demo" $file > "$work/actual" 2> /dev/null || status=$?
+  diff /dev/null "$work/actual"
+  test $status = 1
+done
+
 # People write CSV that no writer would, so compare any jumble with what Python's reader finds.
 python3 - "$work" <<'PYTHON'
 import csv, io, random, subprocess, sys
