@@ -50,16 +50,20 @@ fn tally_chunks(file: io.File, chunk_size: Int) -> Tally {
   machine = Machine(csv_table())
   length = file.size()
   starts = List.filled_by(length.ceil_div(chunk_size), index => index * chunk_size)
-  cores.fold(
+  var whole = cores.fold(
     starts,
     :any_order,
     Tally(machine, length),
     start => summarize(machine, file, start, min(chunk_size, length - start)),
     (edit tally, summary) => tally.add(summary),
   )
+
+  // Some files, such as those in /proc, hold more than their size says. The tally refuses that.
+  whole.add(summarize(machine, file, length, 1))
+  whole
 }
 
-// If the file has shrunk, this summarizes less than was asked for, and the tally reports the gap.
+// If the file ends early, this summarizes less than was asked for, and the tally reports the gap.
 fn summarize(machine: Machine, file: io.File, start: Size, size: Size) -> Summary {
   var buffer = List.filled(size, u8(0))
   filled = file.read_at(start, edit buffer)
@@ -88,7 +92,7 @@ fn main() -> u8 {
   match tally.report() {
     :final(results) => print_results(results)
     :partial(partial) => {
-      Log.line("the file shrank as it was read, so {partial.missing} is missing")
+      Log.line("the file holds less than its size says, so {partial.missing} is missing")
       return 1
     }
   }
