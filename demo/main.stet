@@ -41,14 +41,14 @@ fn tally_file(path: Path, chunk_size: Int) -> Tally {
   require chunk_size > 0
 
   file = io.open(path)
-  file.fail_if_changed(() => tally_chunks(file, chunk_size))
+  length = file.size()
+  file.fail_if_changed(() => tally_chunks(file, length, chunk_size))
 }
 
-fn tally_chunks(file: io.File, chunk_size: Int) -> Tally {
+fn tally_chunks(file: io.File, length: Size, chunk_size: Int) -> Tally {
   require chunk_size > 0
 
   machine = Machine(csv_table())
-  length = file.size()
   starts = List.filled_by(length.ceil_div(chunk_size), index => index * chunk_size)
   var whole = cores.fold(
     starts,

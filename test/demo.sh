@@ -55,6 +55,8 @@ for file in /proc/version /dev/zero; do
   test $status = 1
 done
 
+echo a | "$work/demo" /dev/stdin 2>&1 | grep -q 'a pipe'
+
 # People write CSV that no writer would, so compare any jumble with what Python's reader finds.
 python3 - "$work" <<'PYTHON'
 import csv, io, random, subprocess, sys
