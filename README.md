@@ -94,7 +94,7 @@ core/meaning.stet defines one sequential pass of a table as you wrote it, and `l
 - A chunk's summary says what one pass does from each state, and so does any join of such summaries, in any grouping.
 - A tally of them reports that pass's totals, longest spans and last state, under just the table's names, whatever order they came in. A partial report does so for the symbols before the first gap.
 - A reported span never runs backward, or past the symbols that were counted, even if a summary was altered.
-- A tally refuses a chunk exactly when it overlaps an accepted one, reaches past the end or carries another table's signature. It refuses a length exactly when that differs from an earlier one or cuts off an accepted chunk. A refusal changes nothing.
+- A tally refuses a chunk exactly when it overlaps an accepted one, reaches past the end or carries another table's signature. It refuses a length exactly when that differs from an earlier one or cuts off an accepted chunk. A refusal changes nothing, and nor does adding or joining an empty chunk.
 - Two summaries join exactly when they have the same signature, and they're neighbors or one is empty.
 - Each `Refusal` gives a true reason, with the right range or length in it.
 - A summary carries its table's signature, also after a join. That holds the SHA-256 of a text from which the whole table can be read back.
@@ -102,7 +102,7 @@ core/meaning.stet defines one sequential pass of a table as you wrote it, and `l
 - The missing ranges hold exactly the positions that no accepted chunk covers, up to the length, or else up to the furthest chunk. They're in order, and each gap is listed once and whole. If the length is known and you fetch each of them, none is refused, and the report is then final.
 - No index in the package is out of range, and no join overflows.
 
-The proofs stop at what you supply. Those about one pass take it that each summary was made from the same stream, at the position that you gave, and hasn't been altered since. That different tables never share a signature also rests on SHA-256 having no collision.
+The proofs stop at what you supply. Those about one pass take it that each summary was made from the same stream, at the position that you gave, and hasn't been altered since. For joins and reports, they also take it that the stream has at most 2^48 symbols. Past that, joins are only tested. That different tables never share a signature also rests on SHA-256 having no collision.
 
 ## What's only tested or checked
 - That those definitions say what this page does. Random tables, streams, cuts and orders are compared with a separate plain pass, beside examples that were worked out by hand.

@@ -56,6 +56,9 @@ pub fn Summary.of(machine: Machine, start: Int, symbols: [u8]) -> Summary fails 
   claim if fails { fails :out_of_range }
   claim if succeeds { result.range.start == start and result.range.end == end }
   claim if succeeds { result.signature == machine.signature }
+
+  // The first of these also covers a chunk that's further out than any List could reach.
+  claim if succeeds { are_passes(result.effects, machine, start, symbols) }
   claim every stream: List<u8> {
     if succeeds and 0 <= start and end <= stream.size and stream[start..end] == symbols {
       result.describes(machine, stream)
@@ -101,6 +104,10 @@ pub fn Summary.join(self, other: Summary) -> Summary fails Refusal {
   }
 
   claim if succeeds { result.signature == @signature }
+
+  // An empty summary changes nothing, even one that's past the stream's end.
+  claim if succeeds and b.is_empty() { result == self }
+  claim if succeeds and a.is_empty() and not b.is_empty() { result == other }
 
   // No symbol is lost, made up or counted twice.
   claim if succeeds {

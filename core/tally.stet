@@ -65,7 +65,7 @@ pub fn Tally.add(edit self, summary: Summary) fails Refusal {
     }
   }
 
-  claim if fails { identical(self, old self) }
+  claim if fails or chunk.is_empty() { identical(self, old self) }
   claim @machine == old @machine and @length == old @length
   claim if succeeds {
     every at: Position { @covers(at) == ((old self).covers(at) or chunk.has(at)) }

@@ -52,11 +52,14 @@ fn any_stream(edit rng: Rng) -> List<u8> {
 }
 
 // Cuts the stream into chunks, of which some may be empty.
-fn any_chunks(edit rng: Rng, machine: Machine, stream: [u8]) -> List<Summary> {
+fn any_chunks(edit rng: Rng, machine: Machine, stream: [u8], start: Int = 0) -> List<Summary> {
   cuts = (
     List.filled_by(rng.below(10), _ => Int(rng.below(stream.size + 1))) + [0, stream.size]
   ).sorted()
-  List.filled_by(cuts.size - 1, i => Summary.of(machine, cuts[i], stream[cuts[i]..cuts[i + 1]]))
+  List.filled_by(
+    cuts.size - 1,
+    i => Summary.of(machine, start + cuts[i], stream[cuts[i]..cuts[i + 1]]),
+  )
 }
 
 fn expected_report(source: Table, stream: [u8], has_arrived: [Bool]) -> Report {
@@ -90,6 +93,16 @@ test "joining neighbors in any grouping gives the results of one pass" (seed: u6
   var tally = Tally(machine, stream.size)
   tally.add(parts[0])
   expect tally.report() == :final(one_pass(source, stream, is_whole: true))
+}
+
+test "chunks at the last positions that there are join just as well" (seed: u64) {
+  var rng = random.new(seed)
+  machine = Machine(any_table(edit rng))
+  stream = any_stream(edit rng)
+  start = Int.max_value() - stream.size
+  var joined = Summary.of(machine, start, [])
+  for part in any_chunks(edit rng, machine, stream, start) { joined = joined.join(part) }
+  expect joined == Summary.of(machine, start, stream)
 }
 
 test "every report is right as the chunks of two readers arrive in any order" (seed: u64) {
