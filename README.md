@@ -89,7 +89,7 @@ Starting states share their work once they lead to the same state, so most machi
 
 ## What's proved
 core/meaning.stet defines one sequential pass of a table as you wrote it, and `longest_span` in core/spans.stet says which span wins. proved.stet ties the calls together, from a table to its report. For every table and stream, and for calls that return:
-- A table is accepted unless it has an unknown or repeated name, a state with no row for some symbol, a row that can never match, or a step that adds more than an Int holds (core/validity.stet).
+- A table is accepted unless it has an unknown or repeated name, a state with no row for some symbol, a row that can never match, or a step that adds more than an Int holds (core/validity.stet). A `TableError` gives a fault that the table really has, with the right name or row in it.
 - Its machine starts in the table's start state, takes the first row that matches, and does just what that row's actions and the last state's endings say.
 - A chunk's summary says what one pass does from each state, and so does any join of such summaries, in any grouping.
 - A tally of them reports that pass's totals, longest spans and last state, under just the table's names, whatever order they came in. A partial report does so for the symbols before the first gap.
@@ -106,7 +106,6 @@ The proofs stop at what you supply. Those about one pass take it that each summa
 
 ## What's only tested or checked
 - That those definitions say what this page does. Random tables, streams, cuts and orders are compared with a separate plain pass, beside examples that were worked out by hand.
-- Which `TableError` a bad table gets, and the name or row in it.
 - That summaries read back from bytes and JSON.
 - The demo, on files of up to 100 MB from Python's CSV writer, and against its reader on random text.
 

@@ -7,7 +7,10 @@ import ./pass { marked }
 import ./range { Position }
 import ./spans { Edge }
 import ./tables { Action, Ending, Row, Table, TableError }
-import ./validity { are_valid, has_state, is_complete, is_used, is_valid }
+import ./validity {
+  actions_have_fault, are_valid, has_fault, has_state, is_complete, is_repeated, is_used, is_valid,
+  rows_have_fault,
+}
 
 // A table that has been checked, and is ready to run.
 pub type Machine {
@@ -111,6 +114,7 @@ spec fn are_first_rows(chosen: [Size; 256], rows: [Row], state: Str) -> Bool {
 
 pub fn Machine.new(source: Table) -> Machine fails TableError {
   claim succeeds == is_valid(source)
+  claim if fails fault { has_fault(source, fault) }
   claim if succeeds { result.follows(source) }
 
   // All of the table is hashed, just as it's written. A summary keeps its counts by position, so
@@ -162,6 +166,13 @@ fn steps_of(rows: [Row], names: Names) -> List<Step> fails TableError {
     names.states.has(row.to) and are_valid(row.actions, names.counters.keys(), names.spans.keys())
   }
 
+  claim if fails fault {
+    any row in rows {
+      (fault is :unknown_state(name) and name == row.to and not names.states.has(name))
+        or actions_have_fault(row.actions, names.counters.keys(), names.spans.keys(), fault)
+    }
+  }
+
   claim if succeeds { result.size == rows.size }
   claim if succeeds {
     every step in result {
@@ -191,6 +202,21 @@ fn endings_by_state(endings: [Ending], names: Names) -> List<Changes> fails Tabl
       and every name in names.states.keys() {
         are_valid(ending_actions(endings, name), names.counters.keys(), names.spans.keys())
       })
+
+  claim if fails fault {
+    if fault is :unknown_state(name) {
+      not names.states.has(name) and any ending in endings { ending.state == name }
+    } else {
+      any name in names.states.keys() {
+        actions_have_fault(
+          ending_actions(endings, name),
+          names.counters.keys(),
+          names.spans.keys(),
+          fault,
+        )
+      }
+    }
+  }
 
   claim if succeeds { result.size == names.states.size }
   claim if succeeds {
@@ -223,10 +249,12 @@ fn endings_by_state(endings: [Ending], names: Names) -> List<Changes> fails Tabl
 
 fn rows_by_state(rows: [Row], names: Names) -> List<[Size; 256]> fails TableError {
   proved require every row in rows { names.states.has(row.from) }
+  proved require every name in names.states.keys() { has_state(rows, name) }
   claim succeeds
     == ((every name in names.states.keys() { is_complete(rows, name) })
       and every index in 0..rows.size { is_used(rows, index) })
 
+  claim if fails fault { rows_have_fault(rows, fault) }
   claim if succeeds { result.size == names.states.size }
   claim if succeeds {
     every state, name in names.states.keys() { are_first_rows(result[state], rows, name) }
@@ -254,8 +282,9 @@ spec fn are_rows_from(indexes: [Size], rows: [Row], state: Str) -> Bool {
 
 // For each symbol, finds the first of one state's rows that matches it.
 fn choose_rows(state: Str, rows: [Row], candidates: [Size]) -> [Size; 256] fails TableError {
-  proved require are_rows_from(candidates, rows, state)
+  proved require are_rows_from(candidates, rows, state), has_state(rows, state)
   claim succeeds == (is_complete(rows, state) and every row in candidates { is_used(rows, row) })
+  claim if fails fault { rows_have_fault(rows, fault) }
   claim if succeeds {
     every row in result { row < rows.size }
   }
@@ -289,6 +318,11 @@ spec fn is_numbered(indexes: Map<Text, Size>) -> Bool {
 
 fn Names.of(source: Table) -> Names fails TableError {
   claim succeeds == (are_distinct(source.counters) and are_distinct(source.spans))
+  claim if fails fault {
+    fault is :repeated_name(name)
+      and (is_repeated(source.counters, name) or is_repeated(source.spans, name))
+  }
+
   claim if succeeds {
     result.counters.keys() == source.counters
       and result.spans.keys() == source.spans
@@ -305,6 +339,7 @@ fn Names.of(source: Table) -> Names fails TableError {
 
 fn numbered(names: [Text]) -> Map<Text, Size> fails TableError {
   claim succeeds == are_distinct(names)
+  claim if fails fault { fault is :repeated_name(name) and is_repeated(names, name) }
   claim if succeeds { result.size == names.size }
   claim if succeeds {
     every _, index in result { index < names.size }
@@ -334,6 +369,10 @@ fn Names.span(self, name: Str) -> Size fails TableError {
 
 fn Names.changes(self, actions: [Action]) -> Changes fails TableError {
   claim succeeds == are_valid(actions, @counters.keys(), @spans.keys())
+  claim if fails fault {
+    actions_have_fault(actions, @counters.keys(), @spans.keys(), fault)
+  }
+
   claim if succeeds { result.fit(@counters.size, @spans.size) }
   claim if succeeds { result.carry_out(actions, @counters.keys(), @spans.keys()) }
 

@@ -1,8 +1,8 @@
-// Defines which tables are accepted. It's only here for claims, and never runs.
+// Defines which tables are accepted, and why others aren't. It's only for claims, and never runs.
 
 import ./machine { are_distinct }
 import ./meaning { amount_in, ending_actions, first_row }
-import ./tables { Action, Row, Table }
+import ./tables { Action, Row, Table, TableError }
 
 pub spec fn is_valid(source: Table) -> Bool {
   Table { start, counters, spans, rows, endings } = source
@@ -47,5 +47,60 @@ spec fn is_listed(action: Action, counters: [Text], spans: [Text]) -> Bool {
     :add(name, _) => counters.has(name)
     :open(name) | :close(name) | :discard(name) => spans.has(name)
     :open_after(name) | :close_after(name) => spans.has(name)
+  }
+}
+
+// Whether the table really has this fault, at the name or row that it gives.
+pub spec fn has_fault(source: Table, fault: TableError) -> Bool {
+  Table { start, counters, spans, rows, endings } = source
+  match fault {
+    :unknown_state(name) => not has_state(rows, name)
+      and (name == start
+        or (any row in rows { row.to == name })
+        or any ending in endings { ending.state == name })
+    :repeated_name(name) => is_repeated(counters, name) or is_repeated(spans, name)
+    :no_row(_, _) | :unused_row(_) => rows_have_fault(rows, fault)
+    :unknown_counter(_) | :unknown_span(_) | :amount_too_large(_) => any row in rows {
+      actions_have_fault(row.actions, counters, spans, fault)
+        or actions_have_fault(ending_actions(endings, row.from), counters, spans, fault)
+    }
+  }
+}
+
+internal spec fn is_repeated(names: [Text], name: Str) -> Bool {
+  any later, each in names {
+    each == name and any earlier in 0..later { names[earlier] == name }
+  }
+}
+
+internal spec fn rows_have_fault(rows: [Row], fault: TableError) -> Bool {
+  match fault {
+    :no_row(state, symbol) => has_state(rows, state) and first_row(rows, state, symbol) is none
+    :unused_row(index) => index < rows.size and not is_used(rows, index)
+    else => false
+  }
+}
+
+internal spec fn actions_have_fault(
+  actions: [Action],
+  counters: [Text],
+  spans: [Text],
+  fault: TableError,
+) -> Bool {
+  match fault {
+    :unknown_counter(name) => not counters.has(name)
+      and any action in actions { action is :add(counter, _) and counter == name }
+    :unknown_span(name) => not spans.has(name)
+      and any action in actions { names_span(action, name) }
+    :amount_too_large(name) => not (Int.min_value() <= amount_in(actions, name) <= Int.max_value())
+    else => false
+  }
+}
+
+spec fn names_span(action: Action, span: Str) -> Bool {
+  match action {
+    :add(_, _) => false
+    :open(name) | :close(name) | :discard(name) => name == span
+    :open_after(name) | :close_after(name) => name == span
   }
 }
