@@ -98,6 +98,7 @@ core/meaning.stet defines one sequential pass of a table as you wrote it, and `l
 - Two summaries join exactly when they have the same signature, and they're neighbors or one is empty.
 - Each `Refusal` gives a true reason, with the right range or length in it.
 - A summary carries its table's signature, also after a join. That holds the SHA-256 of a text from which the whole table can be read back.
+- A summary reads back unchanged from its bytes or its JSON.
 - A report is final exactly when the length is known and accepted chunks cover all of it.
 - The missing ranges hold exactly the positions that no accepted chunk covers, up to the length, or else up to the furthest chunk. They're in order, and each gap is listed once and whole. If the length is known and you fetch each of them, none is refused, and the report is then final.
 - No index in the package is out of range, and no join overflows.
@@ -106,7 +107,7 @@ The proofs stop at what you supply. Those about one pass take it that each summa
 
 ## What's only tested or checked
 - That those definitions say what this page does. Random tables, streams, cuts and orders are compared with a separate plain pass, beside examples that were worked out by hand.
-- That summaries read back from bytes and JSON.
+- That a summary from an earlier version still reads.
 - The demo, on files of up to 100 MB from Python's CSV writer, and against its reader on random text.
 
 Three things are checked at run time. A summary that's read is refused unless it can be joined safely and its spans lie in order within its chunk. Adding an amount to a counter is checked for overflow, though no stream is long enough to cause one. Reading a chunk checks that each block was run from every state in use, which is also proved.

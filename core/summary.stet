@@ -40,6 +40,11 @@ pub Summary is Equal
 // above.
 pub Summary is Bytes, Json
 
+pub proof fn summary_reads_back(summary: Summary) {
+  claim bytes.try_decode<Summary>(bytes.encode(summary)) == summary
+  claim json.try_decode<Summary>(json.encode(summary)) == summary
+}
+
 // Whether this says what one pass over its range of the stream would do, from every state.
 pub spec fn Summary.describes(self, machine: Machine, stream: [u8]) -> Bool {
   @signature == machine.signature
