@@ -55,7 +55,7 @@ demo/main.stet counts a CSV file's records on several cores, though its quoted f
 ## Tables
 A symbol is a byte. For other items, map each to a symbol first, as in `checks.map(check => u8(check.failed))`. A position counts symbols from 0, and a range leaves out its end.
 
-A row applies to `:one_of("abc")`, `:between('a', 'z')` or `:other` symbols, and the first that matches wins. `:one_of` takes each byte by itself, so a character of several bytes needs a row for each of them in turn. `Machine(table)` refuses a table that has a misspelled name, a state with no row for some symbol, or a row that can never match.
+A row applies to `:one_of("abc")`, `:between('a', 'z')` or `:other` symbols, and the first that matches wins. `:one_of` takes each byte by itself, so a character of several bytes needs a row for each of them in turn. `Machine(table)` refuses a table that has a misspelled name, a state with no row for some symbol, or a row that can never match. If you keep a table as JSON, read it with `json.decode_strict`, since `json.decode` skips a misspelled field.
 
 | Action | What it does |
 |-|-|
