@@ -1,5 +1,7 @@
 // Laws about several calls together. This file is only here for its proofs.
 
+must only panic explicitly
+
 import ./chunkcount { Machine, Position, Range, Report, Summary, Table, Tally }
 import ./core/agreement
 import ./core/meaning { are_final_results, are_results_so_far }
