@@ -1,6 +1,8 @@
 # Notes
 
 ## Open questions
+- **Should a summary that's sent carry a checksum?** It has none, so a flipped bit in a count gives a wrong total that's called final. A checksum would catch that, but would change the format. We leave it to the caller's channel.
+- **Should a summary name its stream?** It doesn't, so a tally accepts chunks of two streams, or of two versions of a file, if they have the same table. Refusing them would take an id from the caller, and change the format.
 - **What should the totals be while chunks are missing?** SPEC.md doesn't say. The state after a gap is unknown, so a partial report counts only up to the first gap, and guesses nothing about the rest.
 - **Does a span that's still open at the end of the stream count?** We say yes, so that a last word or a last run of failures isn't lost. A table can discard it instead.
 - **Is a chunk that's sent twice an overlap?** We say yes, and refuse it, even if it's identical.
@@ -19,6 +21,8 @@
 - A state that has several endings runs them as one list of actions, so the `_after` actions of them all come last.
 - A span that opens and closes at the same place has a size of 0, and still counts as a span.
 - A stream's length can be given again, but not changed, and it can't be less than the end of an accepted chunk.
-- Positions go up to the largest Int. A chunk that starts before 0 or ends after that is refused.
+- Positions go up to the largest Int. A chunk that starts before 0 or ends after that is refused. A length is a `Position`, so passing a negative one panics in the caller.
 - If a refusal has several reasons, another table comes first, then the stream's known length, and then an overlap or a gap.
 - If a chunk overlaps what a tally has in several places, the refusal names all of the last one.
+- The demo skips blank lines, and a quote mark only opens a quoted field at the field's start.
+- The demo exits with 1, and prints no totals, if its file isn't a regular one, isn't the size that it says, or changes its size or modification time during the count. If the file is replaced meanwhile, it counts the one that it opened.

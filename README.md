@@ -83,7 +83,7 @@ A refusal is a failure of type `Refusal`. An empty chunk is accepted anywhere, a
 To send a summary to another program that has the same table, use `bytes.encode` or `json.encode`. Reading one checks that it can be joined safely and that its spans lie within its chunk, but not that its numbers are true, so use a channel and workers that you trust. Nor can a tally tell that a chunk came from a different stream.
 
 ## Cost
-A summary's size is the states times the counters and spans, however long its chunk is. A tally keeps one for each unbroken range, and adds one in logarithmic time.
+A summary's size is the states times the counters and spans, however long its chunk is. A tally keeps one for each unbroken range, and adds one in logarithmic time. Making a machine takes time for each row times each counter, which came to 3 s for 65,536 of each, so make it once.
 
 Starting states share their work once they lead to the same state, so most machines read a chunk about once, at 100 to 200 MB/s on one core when we measured it. States that never meet, such as inside and outside quotes, each cost a reading.
 
@@ -107,7 +107,8 @@ The proofs stop at what you supply. Those about one pass take it that each summa
 
 ## What's only tested or checked
 - That those definitions say what this page does. Random tables, streams, cuts and orders are compared with a separate plain pass, beside examples that were worked out by hand.
+- The wording of each error.
 - That a summary from an earlier version still reads.
-- The demo, on files of up to 100 MB from Python's CSV writer, and against its reader on random text.
+- The demo, on files of up to 100 MB from Python's CSV writer, against its reader on random text, and on files that change as they're read.
 
 Three things are checked at run time. A summary that's read is refused unless it can be joined safely and its spans lie in order within its chunk. Adding an amount to a counter is checked for overflow, though no stream is long enough to cause one. Reading a chunk checks that each block was run from every state in use, which is also proved.
