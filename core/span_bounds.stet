@@ -25,10 +25,9 @@ internal proof fn pass_fits(
 
 // All that an ending does happens at the stream's end.
 internal proof fn ending_fits(track: Track, edges: [SpanEdge], end: Position, span: Int) {
-  require track.lies_within(0, end), are_late_edges_last(edges)
+  require track.lies_within(0, end)
   claim track.then(track_of(marked(edges, end, end, span))).lies_within(0, end)
 
-  step_is_in_order(edges, end, end, span)
   track_fits(marked(edges, end, end, span), end, end)
 }
 
