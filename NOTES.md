@@ -1,11 +1,7 @@
 # Notes
 
 ## Open questions
-- **Should a summary that's sent carry a checksum?** It has none, so a flipped bit in a count gives a wrong total that's called final. A checksum would catch that, but would change the format. We leave it to the caller's channel.
-- **Should a summary name its stream?** It doesn't, so a tally accepts chunks of two streams, or of two versions of a file, if they have the same table. Refusing them would take an id from the caller, and change the format.
-- **What should the totals be while chunks are missing?** SPEC.md doesn't say. The state after a gap is unknown, so a partial report counts only up to the first gap, and guesses nothing about the rest.
-- **Does a span that's still open at the end of the stream count?** We say yes, so that a last word or a last run of failures isn't lost. A table can discard it instead.
-- **Is a chunk that's sent twice an overlap?** We say yes, and refuse it, even if it's identical.
+- **Does a certain span have to lie wholly within its range?** The ticket says that the stream has a span of that size "inside" the range, but in its case 2 the range is 5..9 and the true span is 4..9. So we take it to mean that at least that many of one span's symbols are in the range, and the span may reach outside it.
 
 ## Rules that must always hold
 1. However I cut my stream, and in whatever order and grouping I join the summaries, I get the totals of one pass from start to end.
@@ -15,8 +11,13 @@
 5. A total is called final only when my chunks cover the whole stream without gaps.
 6. The ranges that I'm told are missing are exactly those that I haven't supplied, in order, with each gap listed once.
 7. Summaries that were made with different tables are never mixed.
+8. Whatever the missing symbols turn out to be, what the arrived symbols add in one true pass (with the endings, if a stretch reaches the known end) is between an outlook's least and most, and the whole stream has a span with at least the stated size inside the stated range.
+9. An outlook depends only on which symbols have arrived and on the length, never on cuts, order or grouping, and a certain size never shrinks as more arrives.
+10. When my report is final, the least and the most are both its total, and the certain span is exactly its longest.
+11. Asking for an outlook changes nothing, and its cost doesn't grow with the sizes of chunks or gaps.
 
 ## Other rules
+- A summary carries no checksum and no stream name, since those are the caller's job.
 - Two tables are the same only if they're written the same, with the same names and the same order of rows.
 - A state that has several endings runs them as one list of actions, so the `_after` actions of them all come last.
 - A span that opens and closes at the same place has a size of 0, and still counts as a span.
@@ -24,5 +25,7 @@
 - Positions go up to the largest Int. A chunk that starts before 0 or ends after that is refused. A length is a `Position`, so passing a negative one panics in the caller.
 - If a refusal has several reasons, another table comes first, then the stream's known length, and then an overlap or a gap.
 - If a chunk overlaps what a tally has in several places, the refusal names all of the last one.
+- In an outlook, a span of size 0 can be certain too, such as one that's open at a stretch's start and is closed just before its first symbol.
+- A `:discard` keeps an outlook from counting open spans of that name even if it's in a state that nothing leads to.
 - The demo skips blank lines, and a quote mark only opens a quoted field at the field's start.
 - The demo exits with 1, and prints no totals, if its file isn't a regular one, isn't the size that it says, or changes its size or modification time during the count. If the file is replaced meanwhile, it counts the one that it opened.
