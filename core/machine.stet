@@ -161,6 +161,19 @@ internal fn Machine.step(self, state: Size, symbol: u8) -> read Step {
   @steps[@row_for[state][symbol]]
 }
 
+// Enough symbols to take each of this state's steps: the first of each run that shares a row.
+internal fn Machine.sample_symbols(self, state: Size) -> List<u8> {
+  proved require state < @states.size
+
+  rows = @row_for[state]
+  var symbols: List<u8> = [0]
+  for code in 1..256 {
+    if rows[code] != rows[code - 1] { symbols.push(u8(code)) }
+  }
+
+  symbols
+}
+
 fn steps_of(rows: [Row], names: Names) -> List<Step> fails TableError {
   claim succeeds == every row in rows {
     names.states.has(row.to) and are_valid(row.actions, names.counters.keys(), names.spans.keys())
