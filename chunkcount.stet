@@ -1,16 +1,18 @@
 // Counts patterns in a stream whose chunks are read separately, and in any order.
 //
 // Make a Machine from a Table, summarize each chunk with `Summary.of`, add the summaries to a
-// Tally, and ask it for a Report.
+// Tally, and ask it for a Report, or for an Outlook on what's certain despite the gaps.
 
 pub module
 
 must only panic explicitly
 
 import ./core/machine
+import ./core/outlook
 import ./core/range
 import ./core/refusal
 import ./core/results
+import ./core/stretch
 import ./core/summary
 import ./core/tables
 import ./core/tally
@@ -33,3 +35,6 @@ pub type Tally = tally.Tally
 pub type Report = tally.Report
 pub type Partial = tally.Partial
 pub type Results = results.Results
+
+pub type Outlook = outlook.Outlook
+pub type Bounds = stretch.Bounds

@@ -90,6 +90,17 @@ internal inline fn Effect.apply(edit self, changes: Changes, before: Position, a
   }
 }
 
+// This effect followed by the stream's end: the last state's ending runs, and open spans close.
+internal fn Effect.finished(self, machine: Machine, end: Position) -> Effect {
+  require @state < machine.states.size
+  require @counts.size == machine.counters.size, @tracks.size == machine.spans.size
+
+  var ended = copy self
+  ended.apply(machine.endings[@state], end, end)
+  for edit track in ended.tracks { track = track.then(Track.of(Mark { edge: :close, at: end })) }
+  ended
+}
+
 // This effect followed by the next, which has to begin in the state where this one ends.
 internal fn Effect.then(self, next: Effect) -> Effect {
   require @counts.size == next.counts.size, @tracks.size == next.tracks.size

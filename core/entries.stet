@@ -1,13 +1,28 @@
-// Finds the ways in which a stretch that follows a gap could be entered.
+// Finds the ways in which a stretch could be entered, whatever came before it.
 
 import ./machine { Machine, SpanEdge, Step }
+import ./range { Position }
 
 // A state, and whether one kind of span is open in it.
 internal data Entry { state: Size, is_open: Bool }
 
-// Wherever one or more symbols can lead from the start. If no span is named, none is ever open, so
-// that lists each state once.
-internal fn entries_after_gap(machine: Machine, span: Size?) -> List<Entry> {
+internal type Entries { at_start: [Entry; 1], after_gap: List<Entry> }
+
+// If no span is named, none is ever open, so each state is listed once.
+internal fn Entries.new(machine: Machine, span: Size?) -> Entries {
+  Entries {
+    at_start: [Entry { state: machine.start, is_open: false }],
+    after_gap: entries_after_gap(machine, span),
+  }
+}
+
+// The entries of a stretch that begins here. It has a reading for each.
+internal fn Entries.at(self, start: Position) -> [Entry] {
+  if start == 0 { @at_start } else { @after_gap }
+}
+
+// Wherever one or more symbols can lead from the start.
+fn entries_after_gap(machine: Machine, span: Size?) -> List<Entry> {
   var unseen = Set<Entry>(), found = List<Entry>()
   for state in 0..machine.states.size {
     unseen.extend([Entry { state, is_open: false }, Entry { state, is_open: true }])

@@ -4,6 +4,7 @@ import sorted { SortedMap }
 import ./machine { Machine, Signature }
 import ./range { Position, Range, are_in_order_and_apart }
 import ./refusal { Refusal }
+import ./stretch { Stretch }
 import ./summary { Summary }
 
 internal type Pieces { internal readonly signature: Signature, by_start: SortedMap<Int, Summary> }
@@ -107,6 +108,16 @@ internal fn Pieces.end(self) -> Position {
   }
 
   @by_start.last()?.value.range.end else 0
+}
+
+// All of the pieces, in order.
+internal fn Pieces.stretches(self) -> List<Stretch> {
+  var stretches = List<Stretch>()
+  for piece in @by_start.iter() {
+    stretches.push(Stretch { range: piece.value.range, effects: piece.value.effects })
+  }
+
+  stretches
 }
 
 // The ranges up to `end` that no piece covers.

@@ -107,14 +107,12 @@ internal fn Results.at_end(machine: Machine, effect: Effect, end: Position) -> R
     }
   }
 
-  var ended = copy effect
-  ended.apply(machine.endings[effect.state], end, end)
+  ended = effect.finished(machine, end)
 
   prove every span, track in ended.tracks { track.lies_within(0, end) } by {
     ending_fits(effect.tracks[span], machine.endings[effect.state].edges, end, span)
   }
 
-  for edit track in ended.tracks { track = track.then(Track.of(Mark { edge: :close, at: end })) }
   Results.of(machine, ended)
 }
 
@@ -126,7 +124,7 @@ proof fn closing_finds_longest(marks: [Mark], ending: [Mark], close: Mark) {
   track_finds_longest(marks + ending + [close])
 }
 
-fn named<T: Plain>(names: [Text], values: [T]) -> Map<Text, T> {
+internal fn named<T: Plain>(names: [Text], values: [T]) -> Map<Text, T> {
   require names.size == values.size
   proved require are_distinct(names)
   claim result.keys() == names

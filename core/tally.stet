@@ -2,6 +2,7 @@
 
 import ./effect { Effect }
 import ./machine { Machine }
+import ./outlook { Outlook }
 import ./pieces { Pieces }
 import ./range { Position, Range, are_in_order_and_apart }
 import ./refusal { Refusal }
@@ -155,3 +156,6 @@ pub fn Tally.report(self) -> Report {
   if @length == counted { return :final(Results.at_end(@machine, effect, counted)) }
   :partial(Partial { counted, so_far: Results.of(@machine, effect), missing: @missing() })
 }
+
+// What's certain from all that has arrived, including the chunks after a gap.
+pub fn Tally.outlook(self) -> Outlook { Outlook.of(@machine, @pieces.stretches(), @length) }

@@ -36,3 +36,23 @@ pub fn quotes() -> Table {
     endings: [Ending { state: "inside", actions: [:discard("quote"), :add("unclosed", 1)] }],
   }
 }
+
+// README.md's table, in which "x" is a failed check.
+pub fn outages() -> Table {
+  Table {
+    start: "up",
+    counters: ["outages"],
+    spans: ["outage"],
+    rows: [
+      Row {
+        from: "up",
+        on: :one_of("x"),
+        to: "down",
+        actions: [:add("outages", 1), :open("outage")],
+      },
+      Row { from: "up", on: :other, to: "up" },
+      Row { from: "down", on: :one_of("x"), to: "down" },
+      Row { from: "down", on: :other, to: "up", actions: [:close("outage")] },
+    ],
+  }
+}

@@ -1,0 +1,54 @@
+// Says what's certain from all of a stream that has arrived, despite its gaps.
+
+import ./entries { Entries }
+import ./machine { Machine }
+import ./range { Position, Range }
+import ./results { named }
+import ./scan { from_every_state }
+import ./stretch { Bounds, Stretch }
+
+pub data Outlook {
+  // The number of symbols that have arrived.
+  arrived: Position,
+  // Missing symbols add nothing to these, so they don't bound the final totals.
+  totals: Map<Text, Bounds>,
+}
+
+internal fn Outlook.of(machine: Machine, stretches: [Stretch], length: Position?) -> Outlook {
+  // An empty stream still has an ending to run, so it counts as one stretch.
+  if length == 0 {
+    empty = from_every_state(machine, 0, [])
+    return sum_up_to_end(machine, [], Stretch { range: Range { start: 0, end: 0 }, effects: empty })
+  }
+
+  if stretches.last() is some(last) and length == last.range.end {
+    return sum_up_to_end(machine, stretches[..stretches.size - 1], last)
+  }
+
+  sum_up(machine, stretches)
+}
+
+// The last stretch reaches the stream's end, so each of its readings finishes as a stream does.
+fn sum_up_to_end(machine: Machine, earlier: [Stretch], last: Stretch) -> Outlook {
+  finished = last.effects.map(effect => effect.finished(machine, last.range.end))
+  sum_up(machine, earlier + [Stretch { range: last.range, effects: finished }])
+}
+
+fn sum_up(machine: Machine, stretches: [Stretch]) -> Outlook {
+  states = Entries(machine, none)
+  totals = List.filled_by(machine.counters.size, counter => sum_bounds(stretches, states, counter))
+  Outlook {
+    arrived: stretches.sum(stretch => stretch.range.size()),
+    totals: named(machine.counters, totals),
+  }
+}
+
+fn sum_bounds(stretches: [Stretch], entries: Entries, counter: Size) -> Bounds {
+  var sum = Bounds { least: 0, most: 0 }
+  for stretch in stretches {
+    bounds = stretch.bounds(entries.at(stretch.range.start), counter)
+    sum = Bounds { least: sum.least + bounds.least, most: sum.most + bounds.most }
+  }
+
+  sum
+}
