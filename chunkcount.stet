@@ -38,3 +38,4 @@ pub type Results = results.Results
 
 pub type Outlook = outlook.Outlook
 pub type Bounds = stretch.Bounds
+pub type CertainSpan = stretch.CertainSpan

@@ -174,6 +174,15 @@ internal fn Machine.sample_symbols(self, state: Size) -> List<u8> {
   symbols
 }
 
+// Whether any of the table's rows or endings discards this span.
+internal fn Machine.may_discard(self, span: Size) -> Bool {
+  @steps.any(step => step.changes.discard(span)) or @endings.any(ending => ending.discard(span))
+}
+
+fn Changes.discard(self, span: Size) -> Bool {
+  @edges.any(each => each.span == span and each.edge is :discard)
+}
+
 fn steps_of(rows: [Row], names: Names) -> List<Step> fails TableError {
   claim succeeds == every row in rows {
     names.states.has(row.to) and are_valid(row.actions, names.counters.keys(), names.spans.keys())

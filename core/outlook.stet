@@ -5,13 +5,15 @@ import ./machine { Machine }
 import ./range { Position, Range }
 import ./results { named }
 import ./scan { from_every_state }
-import ./stretch { Bounds, Stretch }
+import ./stretch { Bounds, CertainSpan, Stretch }
 
 pub data Outlook {
   // The number of symbols that have arrived.
   arrived: Position,
   // Missing symbols add nothing to these, so they don't bound the final totals.
   totals: Map<Text, Bounds>,
+  // The longest span of each kind that's certain, or none if there isn't one.
+  longest: Map<Text, CertainSpan?>,
 }
 
 internal fn Outlook.of(machine: Machine, stretches: [Stretch], length: Position?) -> Outlook {
@@ -37,9 +39,11 @@ fn sum_up_to_end(machine: Machine, earlier: [Stretch], last: Stretch) -> Outlook
 fn sum_up(machine: Machine, stretches: [Stretch]) -> Outlook {
   states = Entries(machine, none)
   totals = List.filled_by(machine.counters.size, counter => sum_bounds(stretches, states, counter))
+  longest = List.filled_by(machine.spans.size, span => best_offer(machine, stretches, span))
   Outlook {
     arrived: stretches.sum(stretch => stretch.range.size()),
     totals: named(machine.counters, totals),
+    longest: named(machine.spans, longest),
   }
 }
 
@@ -51,4 +55,18 @@ fn sum_bounds(stretches: [Stretch], entries: Entries, counter: Size) -> Bounds {
   }
 
   sum
+}
+
+// The earliest stretch wins a tie.
+fn best_offer(machine: Machine, stretches: [Stretch], span: Size) -> CertainSpan? {
+  entries = Entries(machine, span)
+  may_discard = machine.may_discard(span)
+  var best: CertainSpan? = none
+  for stretch in stretches {
+    offer = stretch.offer(entries.at(stretch.range.start), span, may_discard) else continue
+    if best is some(earlier) and earlier.size >= offer.size { continue }
+    best = offer
+  }
+
+  best
 }
