@@ -1,10 +1,12 @@
 // Compares the package with the plain pass, on random tables, streams, cuts and orders.
 
 import chunkcount {
-  Action, Ending, Machine, Partial, Range, Report, Row, Summary, Symbols, Table, Tally,
+  Action, Bounds, CertainSpan, Ending, Machine, Partial, Range, Refusal, Report, Row, Summary,
+  Symbols, Table, TableError, Tally,
 }
 import random { Rng }
-import ./model { one_pass }
+import ./model { Pass, one_pass }
+import ./outlook_model { plain_outlook }
 
 fn any_actions(edit rng: Rng) -> List<Action> {
   List.filled_by(rng.below(4), _ => {
@@ -148,4 +150,109 @@ test "any rows run as they're written, unless one can never match" (sets: List<S
   var tally = Tally(machine, 256)
   tally.add(Summary.of(machine, 0, every_symbol))
   expect tally.report() == :final(expected)
+}
+
+// Nearly every random table discards both of its spans somewhere, and so would never have an open
+// one counted. These never discard "x".
+fn any_outlook_table(edit rng: Rng) -> Table {
+  var source = any_table(edit rng)
+  for edit row in source.rows { row.actions.retain(action => action != :discard("x")) }
+  for edit ending in source.endings { ending.actions.retain(action => action != :discard("x")) }
+  source
+}
+
+// Calls `check` on an empty tally, and again as each chunk and the length arrive, in any order.
+fn watch_arrivals<E>(edit rng: Rng, source: Table, stream: [u8], check: fn(Tally, [Bool]) fails E)
+    fails E | Refusal | TableError {
+  var tally = Tally(Machine(source)), has_arrived = List.filled(stream.size, false)
+  var arrivals: List<Summary?> = any_chunks(edit rng, tally.machine, stream).map(each => some(each))
+  arrivals.push(none)
+  rng.shuffle(edit arrivals)
+
+  check(tally, has_arrived)
+  for arrival in arrivals {
+    if arrival is some(chunk) {
+      tally.add(chunk)
+      has_arrived[chunk.range.start..chunk.range.end].fill(true)
+    } else {
+      tally.set_length(stream.size)
+    }
+
+    check(tally, has_arrived)
+  }
+}
+
+// The plain outlook knows nothing of cuts or order.
+test "every outlook is the plain one, as chunks and the length arrive in any order" (seed: u64) {
+  var rng = random.new(seed)
+  source = any_outlook_table(edit rng)
+  stream = any_stream(edit rng)
+  watch_arrivals(edit rng, source, stream, (tally, has_arrived) => {
+    expect tally.outlook() == plain_outlook(source, stream, has_arrived, tally.length is not none)
+  })
+}
+
+test "an outlook is true, whatever the missing symbols turn out to be" (seed: u64) {
+  var rng = random.new(seed), filler = random.new(~seed)
+  source = any_outlook_table(edit rng)
+  stream = any_stream(edit rng)
+  watch_arrivals(edit rng, source, stream, (tally, has_arrived) => {
+    var whole = copy stream
+    if tally.length is none { whole.append(any_stream(edit filler)) }
+    for at in 0..stream.size {
+      if not has_arrived[at] { whole[at] = u8(filler.below(6)) }
+    }
+
+    var pass = Pass(source, source.start), added = copy pass.totals
+    for at in 0..=whole.size {
+      before = copy pass.totals
+      if at < whole.size { pass.read(source, at, [whole[at]]) } else { pass.finish(source, at) }
+      is_counted = if at < whole.size {
+        has_arrived.get(at) == true
+      } else {
+        tally.length is not none and has_arrived.last() != false
+      }
+
+      if is_counted {
+        for name, total in pass.totals { added[name] += total - before[name] }
+      }
+    }
+
+    outlook = tally.outlook()
+    for name, bounds in outlook.totals { expect bounds.least <= added[name] <= bounds.most }
+    for name, longest in outlook.longest {
+      CertainSpan { size, within } = longest else continue
+      expect pass.closed[name].any(
+        span => min(span.end, within.end) - max(span.start, within.start) >= size
+      )
+    }
+  })
+}
+
+test "a certain size never shrinks, and ends as the final report's" (seed: u64) {
+  var rng = random.new(seed)
+  source = any_outlook_table(edit rng)
+  stream = any_stream(edit rng)
+  var latest = Tally(Machine(source)).outlook()
+  watch_arrivals(edit rng, source, stream, (tally, _) => {
+    outlook = tally.outlook()
+    for name, longest in latest.longest {
+      if longest is some(earlier) {
+        expect outlook.longest[name] is some(later) and later.size >= earlier.size
+      }
+    }
+
+    latest = outlook
+  })
+
+  results = one_pass(source, stream, is_whole: true)
+  expect latest.arrived == stream.size
+  for name, total in results.totals {
+    expect latest.totals[name] == Bounds { least: total, most: total }
+  }
+
+  for name, longest in results.longest {
+    expect latest.longest[name]
+      == longest.map(within => CertainSpan { size: within.size(), within })
+  }
 }

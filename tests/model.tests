@@ -2,34 +2,48 @@
 
 import chunkcount { Action, Range, Results, Symbols, Table }
 
-type Pass { totals: Map<Text, i128>, open: Map<Text, Size>, closed: Map<Text, List<Range>> }
+pub data Pass {
+  state: Text,
+  totals: Map<Text, i128>,
+  open: Map<Text, Size>,
+  closed: Map<Text, List<Range>>,
+}
 
 // If the symbols are a whole stream, its ending runs too.
 pub fn one_pass(source: Table, symbols: [u8], is_whole: Bool) -> Results {
-  var state = copy source.start
-  var pass = Pass {
+  var pass = Pass(source, source.start)
+  pass.read(source, 0, symbols)
+  if is_whole { pass.finish(source, symbols.size) }
+
+  longest = Map.of(source.spans, name => (name, first_longest(pass.closed[name])))
+  Results { state: pass.state, totals: pass.totals, longest }
+}
+
+pub fn Pass.new(source: Table, state: Str) -> Pass {
+  Pass {
+    state,
     totals: Map.of(source.counters, name => (name, i128(0))),
     open: Map(),
     closed: Map.of(source.spans, name => (name, List<Range>())),
   }
+}
 
-  for at, symbol in symbols {
-    row = source.rows.first_where(row => row.from == state and matches(row.on, symbol))
+pub fn Pass.read(edit self, source: Table, start: Size, symbols: [u8]) {
+  for index, symbol in symbols {
+    at = start + index
+    row = source.rows.first_where(row => row.from == @state and matches(row.on, symbol))
       else panic("the table is complete")
-    for action in row.actions.filter(action => not is_after(action)) { pass.act(action, at) }
-    for action in row.actions.filter(is_after) { pass.act(action, at + 1) }
-    state = row.to
+    for action in row.actions.filter(action => not is_after(action)) { @act(action, at) }
+    for action in row.actions.filter(is_after) { @act(action, at + 1) }
+    @state = row.to
   }
+}
 
-  if is_whole {
-    actions =
-      source.endings.filter(ending => ending.state == state).flat_map(ending => ending.actions)
-    for action in actions.sorted_by(is_after) { pass.act(action, symbols.size) }
-    for span in source.spans { pass.act(:close(span), symbols.size) }
-  }
-
-  longest = Map.of(source.spans, name => (name, first_longest(pass.closed[name])))
-  Results { state, totals: pass.totals, longest }
+pub fn Pass.finish(edit self, source: Table, end: Size) {
+  actions =
+    source.endings.filter(ending => ending.state == @state).flat_map(ending => ending.actions)
+  for action in actions.sorted_by(is_after) { @act(action, end) }
+  for span in source.spans { @act(:close(span), end) }
 }
 
 fn matches(symbols: Symbols, symbol: u8) -> Bool {
@@ -53,7 +67,7 @@ fn Pass.act(edit self, action: Action, at: Size) {
   }
 }
 
-fn first_longest(spans: [Range]) -> Range? {
+pub fn first_longest(spans: [Range]) -> Range? {
   most = try spans.map(span => span.end - span.start).max()
   spans.first_where(span => span.end - span.start == most)
 }
