@@ -1,5 +1,5 @@
 import bytes
-import chunkcount { Machine, Summary, Tally }
+import chunkcount { Bounds, CertainSpan, Machine, Range, Summary, Tally }
 import codec
 import json
 import ./samples
@@ -33,6 +33,25 @@ test "what an earlier version sent is still the same table's summary" {
   summary = Summary.of(Machine(samples.words()), 100, "one three a")
   expect json.decode<Summary>(sample_json) == summary
   expect codec.from_hex(sample_hex) is some(sent) and bytes.try_decode<Summary>(sent) == summary
+}
+
+test "what an earlier version sent serves for an outlook" {
+  var tally = Tally(Machine(samples.words()))
+  tally.add(json.decode<Summary>(sample_json))
+  outlook = tally.outlook()
+  expect outlook.arrived == 11 and outlook.totals["words"] == Bounds { least: 2, most: 3 }
+  expect outlook.longest["word"] == CertainSpan { size: 5, within: Range { start: 104, end: 109 } }
+}
+
+// No test could read this many symbols, so the summary of a few is stretched.
+test "an outlook takes in a chunk that reaches the last position there is" {
+  end = Int.max_value()
+  var tally = Tally(Machine(samples.words()), end)
+  tally.add(json.decode<Summary>(sample_json.replace(`"end":111`, "\"end\":{end}")))
+  outlook = tally.outlook()
+  expect outlook.arrived == end - 100
+  expect outlook.longest["word"]
+    == CertainSpan { size: end - 110, within: Range { start: 110, end } }
 }
 
 test "a summary that couldn't be joined safely isn't read" {
@@ -78,6 +97,7 @@ test "a summary with a damaged byte never causes a panic" {
       summary = bytes.try_decode<Summary>(damaged) else continue
       tally.add(summary) catch _ { continue }
       expect (tally.report() is :final(_)) == (summary.range.size() == text.size - 8)
+      expect tally.outlook().arrived == 8 + summary.range.size()
     }
   }
 }

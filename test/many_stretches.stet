@@ -1,0 +1,41 @@
+// Times an outlook on 100,000 stretches, which are spread over nearly all the positions there are.
+
+import chunkcount { Bounds, CertainSpan, Machine, Range, Row, Summary, Table, Tally }
+
+const stretches = 100_000
+const spacing = 90_000_000_000_000
+
+fn main() -> u8 {
+  machine = Machine(Table {
+    start: "up",
+    counters: ["outages"],
+    spans: ["outage"],
+    rows: [
+      Row {
+        from: "up",
+        on: :one_of("x"),
+        to: "down",
+        actions: [:add("outages", 1), :open("outage")],
+      },
+      Row { from: "up", on: :other, to: "up" },
+      Row { from: "down", on: :one_of("x"), to: "down" },
+      Row { from: "down", on: :other, to: "up", actions: [:close("outage")] },
+    ],
+  })
+
+  end = stretches * spacing + 4
+  var tally = Tally(machine, end)
+  for index in 1..stretches { tally.add(Summary.of(machine, index * spacing, "x.x.")) }
+  tally.add(Summary.of(machine, end - 4, "x.xx"))
+
+  started = Clock.monotonic()
+  outlook = tally.outlook()
+  elapsed = Clock.monotonic() - started
+  Console.print("an outlook on {stretches} stretches took {elapsed}")
+
+  is_right = outlook.arrived == 4 * stretches
+    and outlook.totals["outages"] == Bounds { least: stretches, most: 2 * stretches }
+    and outlook.longest["outage"] == CertainSpan { size: 2, within: Range { start: end - 2, end } }
+  if not is_right { Log.line("the outlook is wrong") }
+  if is_right and elapsed < 1s { 0 } else { 1 }
+}
