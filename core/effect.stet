@@ -3,6 +3,7 @@
 import ./machine { Changes, Machine, added }
 import ./pass { count_in, marked, marks_in, state_after }
 import ./range { Position, max_position }
+import ./span_bounds { ending_fits }
 import ./spans { Mark, Track, track_of, tracks_join }
 
 // A count is at most 2^63 symbols times 2^63 for each, so an i128 holds it in any grouping.
@@ -94,6 +95,28 @@ internal inline fn Effect.apply(edit self, changes: Changes, before: Position, a
 internal fn Effect.finished(self, machine: Machine, end: Position) -> Effect {
   require @state < machine.states.size
   require @counts.size == machine.counters.size, @tracks.size == machine.spans.size
+
+  spec ending = machine.endings[@state]
+
+  claim result.state == @state
+  claim result.counts.size == @counts.size and result.tracks.size == @tracks.size
+  claim every counter, count in result.counts {
+    count == @counts[counter] + added(ending.adds, counter)
+  }
+
+  claim every span, track in result.tracks {
+    track == @tracks[span]
+      .then(track_of(marked(ending.edges, end, end, span)))
+      .then(Track.of(Mark { edge: :close, at: end }))
+  }
+
+  claim every start: Position {
+    every span, track in result.tracks {
+      if @tracks[span].lies_within(start, end) { track.lies_within(start, end) }
+    }
+  } by {
+    ending_fits(@tracks[span], ending.edges, start, end, span)
+  }
 
   var ended = copy self
   ended.apply(machine.endings[@state], end, end)

@@ -1,6 +1,7 @@
 // Finds the ways in which a stretch could be entered, whatever came before it.
 
-import ./machine { Machine, SpanEdge, Step }
+import ./machine { Machine, SpanEdge }
+import ./pass { state_after }
 import ./range { Position }
 
 // A state, and whether one kind of span is open in it.
@@ -8,12 +9,48 @@ internal data Entry { state: Size, is_open: Bool }
 
 internal type Entries { at_start: [Entry; 1], after_gap: List<Entry> }
 
+// Whether a stretch that begins here has a reading from this entry.
+internal spec fn is_entry(machine: Machine, start: Position, entry: Entry, span: Size?) -> Bool {
+  claim if result { entry.state < machine.states.size }
+
+  if start == 0 { entry == first_entry(machine) } else { is_reached(machine, entry, span) }
+}
+
+// Any number of symbols, even more than a List could hold.
+spec data Path { symbols: List<u8> }
+
+internal spec fn is_reached(machine: Machine, entry: Entry, span: Size?) -> Bool {
+  any path: Path {
+    path.symbols.size > 0
+      and entry_after(machine, first_entry(machine), path.symbols, span) == entry
+  }
+}
+
+internal spec fn entry_after(machine: Machine, from: Entry, symbols: [u8], span: Size?) -> Entry {
+  require from.state < machine.states.size
+  claim result.state == state_after(machine, from.state, symbols)
+
+  last = symbols.last() else return from
+  entry_after(machine, from, symbols[..symbols.size - 1], span).after(machine, last, span)
+}
+
+internal spec fn Entries.are_exact(self, machine: Machine, span: Size?) -> Bool {
+  every start: Position {
+    are_states_of(@at(start), machine.states.size) and every entry: Entry {
+      @at(start).has(entry) == is_entry(machine, start, entry, span)
+    }
+  }
+}
+
+internal spec fn are_states_of(entries: [Entry], states: Int) -> Bool {
+  entries.size > 0 and every entry in entries { entry.state < states }
+}
+
 // If no span is named, none is ever open, so each state is listed once.
 internal fn Entries.new(machine: Machine, span: Size?) -> Entries {
-  Entries {
-    at_start: [Entry { state: machine.start, is_open: false }],
-    after_gap: entries_after_gap(machine, span),
-  }
+  claim result.are_exact(machine, span)
+
+  Entries { at_start: [first_entry(machine)], after_gap: entries_after_gap(machine, span) }
 }
 
 // The entries of a stretch that begins here. It has a reading for each.
@@ -21,35 +58,130 @@ internal fn Entries.at(self, start: Position) -> [Entry] {
   if start == 0 { @at_start } else { @after_gap }
 }
 
+internal fn first_entry(machine: Machine) -> Entry {
+  Entry { state: machine.start, is_open: false }
+}
+
 // Wherever one or more symbols can lead from the start.
 fn entries_after_gap(machine: Machine, span: Size?) -> List<Entry> {
+  claim are_states_of(result, machine.states.size)
+  claim every entry in result { is_reached(machine, entry, span) }
+  claim every path: Path {
+    if path.symbols.size > 0 {
+      result.has(entry_after(machine, first_entry(machine), path.symbols, span))
+    }
+  } by {
+    paths_stay_within(machine, result, path.symbols, span)
+  }
+
   var unseen = Set<Entry>(), found = List<Entry>()
   for state in 0..machine.states.size {
+    invariant every each: Entry { unseen.has(each) == (each.state < state) }
+
     unseen.extend([Entry { state, is_open: false }, Entry { state, is_open: true }])
   }
 
   // A gap is never empty, so the start is only found if something leads back to it.
-  var pending: List<Entry> = [Entry { state: machine.start, is_open: false }]
+  var pending: List<Entry> = [first_entry(machine)]
   while pending.pop() is some(entry) {
+    invariant every each: Entry {
+      (unseen.has(each) or found.has(each)) == (each.state < machine.states.size)
+    }
+
+    invariant every each in found { is_reached(machine, each, span) }
+    invariant every each in pending { each == first_entry(machine) or found.has(each) }
+    invariant every each: Entry {
+      if each == first_entry(machine) or found.has(each) {
+        pending.has(each) or leads_into(machine, each, found, span)
+      }
+    }
+
     decreases pending.size + unseen.size
 
-    for symbol in machine.sample_symbols(entry.state) {
-      next = entry.after(machine.step(entry.state, symbol), span)
+    spec (found_before, pending_before) = (found, pending)
+    symbols = machine.sample_symbols(entry.state)
+    for done, symbol in symbols {
+      invariant every each: Entry {
+        (unseen.has(each) or found.has(each)) == (each.state < machine.states.size)
+      }
+
+      invariant every each in found { is_reached(machine, each, span) }
+      invariant every each in found_before { found.has(each) }
+      invariant every each in pending_before { pending.has(each) }
+      invariant every each in found { found_before.has(each) or pending.has(each) }
+      invariant every each in pending { pending_before.has(each) or found.has(each) }
+      invariant every each in symbols[..done] { found.has(entry.after(machine, each, span)) }
+
+      next = entry.after(machine, symbol, span)
+      proof symbols_reach(machine, entry, [symbol], span)
       if unseen.swap_remove(next) {
         found.push(next)
         pending.push(next)
       }
     }
+
+    prove leads_into(machine, entry, found, span)
   }
 
+  prove found.has(first_entry(machine).after(machine, 0, span))
   found
 }
 
-fn Entry.after(self, step: Step, span: Size?) -> Entry {
+fn Entry.after(self, machine: Machine, symbol: u8, span: Size?) -> Entry {
+  proved require @state < machine.states.size
+
+  step = machine.step(@state, symbol)
   Entry { state: step.next, is_open: leaves_open(step.changes.edges, span) else @is_open }
 }
 
 // Whether the span is open after these edges, or none if they leave it as it was.
 fn leaves_open(edges: [SpanEdge], span: Size?) -> Bool? {
   (try edges.last_where(each => each.span == span)).edge is :open
+}
+
+spec fn leads_into(machine: Machine, from: Entry, entries: [Entry], span: Size?) -> Bool {
+  from.state < machine.states.size
+    and every symbol: u8 { entries.has(from.after(machine, symbol, span)) }
+}
+
+proof fn paths_stay_within(machine: Machine, entries: [Entry], symbols: [u8], span: Size?) {
+  require leads_into(machine, first_entry(machine), entries, span)
+  require every entry in entries { leads_into(machine, entry, entries, span) }
+  claim symbols.is_empty() or entries.has(entry_after(machine, first_entry(machine), symbols, span))
+
+  if not symbols.is_empty() {
+    paths_stay_within(machine, entries, symbols[..symbols.size - 1], span)
+  }
+}
+
+// One or more symbols lead from any entry to one that can follow a gap.
+internal proof fn symbols_reach(machine: Machine, from: Entry, symbols: [u8], span: Size?) {
+  require from == first_entry(machine) or is_reached(machine, from, span)
+  require symbols.size > 0
+  claim is_reached(machine, entry_after(machine, from, symbols, span), span)
+
+  path_reaches(machine, Path { symbols }, span)
+  prove every path: Path {
+    if entry_after(machine, first_entry(machine), path.symbols, span) == from {
+      is_reached(machine, entry_after(machine, from, symbols, span), span)
+    }
+  } by {
+    entry_carries_on(machine, first_entry(machine), path.symbols, symbols, span)
+    path_reaches(machine, Path { symbols: path.symbols + symbols }, span)
+  }
+}
+
+proof fn path_reaches(machine: Machine, path: Path, span: Size?) {
+  require path.symbols.size > 0
+  claim is_reached(machine, entry_after(machine, first_entry(machine), path.symbols, span), span)
+}
+
+proof fn entry_carries_on(machine: Machine, from: Entry, left: [u8], right: [u8], span: Size?) {
+  require from.state < machine.states.size
+  claim entry_after(machine, from, left + right, span)
+    == entry_after(machine, entry_after(machine, from, left, span), right, span)
+
+  if not right.is_empty() {
+    entry_carries_on(machine, from, left, right[..right.size - 1], span)
+  }
 }

@@ -164,10 +164,17 @@ internal fn Machine.step(self, state: Size, symbol: u8) -> read Step {
 // Enough symbols to take each of this state's steps: the first of each run that shares a row.
 internal fn Machine.sample_symbols(self, state: Size) -> List<u8> {
   proved require state < @states.size
+  claim every symbol: u8 {
+    any sample in result { identical(@step(state, sample), @step(state, symbol)) }
+  }
 
   rows = @row_for[state]
   var symbols: List<u8> = [0]
   for code in 1..256 {
+    invariant every earlier in 0..code {
+      any sample in symbols { rows[sample] == rows[earlier] }
+    }
+
     if rows[code] != rows[code - 1] { symbols.push(u8(code)) }
   }
 

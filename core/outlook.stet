@@ -1,11 +1,11 @@
 // Says what's certain from all of a stream that has arrived, despite its gaps.
 
 import ./entries { Entries }
-import ./machine { Machine }
+import ./machine { Machine, max_amount }
 import ./range { Position, Range }
 import ./results { named }
 import ./scan { from_every_state }
-import ./stretch { Bounds, CertainSpan, Stretch }
+import ./stretch { Bounds, CertainSpan, Stretch, are_stretches, end_of }
 
 pub data Outlook {
   // The number of symbols that have arrived.
@@ -17,6 +17,8 @@ pub data Outlook {
 }
 
 internal fn Outlook.of(machine: Machine, stretches: [Stretch], length: Position?) -> Outlook {
+  proved require are_stretches(stretches, machine, 0)
+
   // An empty stream still has an ending to run, so it counts as one stretch.
   if length == 0 {
     empty = from_every_state(machine, 0, [])
@@ -32,24 +34,45 @@ internal fn Outlook.of(machine: Machine, stretches: [Stretch], length: Position?
 
 // The last stretch reaches the stream's end, so each of its readings finishes as a stream does.
 fn sum_up_to_end(machine: Machine, earlier: [Stretch], last: Stretch) -> Outlook {
+  proved require are_stretches(earlier + [last], machine, 0)
+
   finished = last.effects.map(effect => effect.finished(machine, last.range.end))
   sum_up(machine, earlier + [Stretch { range: last.range, effects: finished }])
 }
 
 fn sum_up(machine: Machine, stretches: [Stretch]) -> Outlook {
+  proved require are_stretches(stretches, machine, 1)
+
   states = Entries(machine, none)
-  totals = List.filled_by(machine.counters.size, counter => sum_bounds(stretches, states, counter))
+  totals = List.filled_by(
+    machine.counters.size,
+    counter => sum_bounds(machine, stretches, states, counter),
+  )
   longest = List.filled_by(machine.spans.size, span => best_offer(machine, stretches, span))
+  var arrived: Position = 0
+  for done, stretch in stretches {
+    invariant arrived <= end_of(stretches[..done])
+
+    arrived += stretch.range.size()
+  }
+
   Outlook {
-    arrived: stretches.sum(stretch => stretch.range.size()),
+    arrived,
     totals: named(machine.counters, totals),
     longest: named(machine.spans, longest),
   }
 }
 
-fn sum_bounds(stretches: [Stretch], entries: Entries, counter: Size) -> Bounds {
+fn sum_bounds(machine: Machine, stretches: [Stretch], entries: Entries, counter: Size) -> Bounds {
+  proved require are_stretches(stretches, machine, 1), entries.are_exact(machine, none)
+  proved require counter < machine.counters.size
+
   var sum = Bounds { least: 0, most: 0 }
-  for stretch in stretches {
+  for done, stretch in stretches {
+    spec limit = if done == 0 { 0 } else { max_amount * (stretches[done - 1].range.end + 1) }
+
+    invariant -limit <= sum.least <= limit and -limit <= sum.most <= limit
+
     bounds = stretch.bounds(entries.at(stretch.range.start), counter)
     sum = Bounds { least: sum.least + bounds.least, most: sum.most + bounds.most }
   }
@@ -59,6 +82,8 @@ fn sum_bounds(stretches: [Stretch], entries: Entries, counter: Size) -> Bounds {
 
 // The earliest stretch wins a tie.
 fn best_offer(machine: Machine, stretches: [Stretch], span: Size) -> CertainSpan? {
+  proved require are_stretches(stretches, machine, 1), span < machine.spans.size
+
   entries = Entries(machine, span)
   may_discard = machine.may_discard(span)
   var best: CertainSpan? = none

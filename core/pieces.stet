@@ -4,7 +4,7 @@ import sorted { SortedMap }
 import ./machine { Machine, Signature }
 import ./range { Position, Range, are_in_order_and_apart }
 import ./refusal { Refusal }
-import ./stretch { Stretch }
+import ./stretch { Stretch, are_stretches }
 import ./summary { Summary }
 
 internal type Pieces { internal readonly signature: Signature, by_start: SortedMap<Int, Summary> }
@@ -112,8 +112,24 @@ internal fn Pieces.end(self) -> Position {
 
 // All of the pieces, in order.
 internal fn Pieces.stretches(self) -> List<Stretch> {
+  spec all = @by_start.entries()
+
+  claim result.size == all.size
+  claim every index, stretch in result {
+    stretch.range == all[index].value.range and stretch.effects == all[index].value.effects
+  }
+
+  claim every machine: Machine {
+    if machine.signature == @signature { are_stretches(result, machine, 0) }
+  }
+
   var stretches = List<Stretch>()
   for piece in @by_start.iter() {
+    invariant stretches.size <= all.size and _rest.entries() == all[stretches.size..]
+    invariant every index, stretch in stretches {
+      stretch.range == all[index].value.range and stretch.effects == all[index].value.effects
+    }
+
     stretches.push(Stretch { range: piece.value.range, effects: piece.value.effects })
   }
 

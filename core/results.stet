@@ -4,7 +4,6 @@ import ./effect { Effect }
 import ./machine { Machine, added, are_distinct }
 import ./pass { count_in, marked, marks_in, state_after }
 import ./range { Position, Range, max_position }
-import ./span_bounds { ending_fits }
 import ./spans { Mark, Track, longest_span, track_finds_longest, track_of, tracks_join }
 
 pub data Results {
@@ -107,13 +106,7 @@ internal fn Results.at_end(machine: Machine, effect: Effect, end: Position) -> R
     }
   }
 
-  ended = effect.finished(machine, end)
-
-  prove every span, track in ended.tracks { track.lies_within(0, end) } by {
-    ending_fits(effect.tracks[span], machine.endings[effect.state].edges, end, span)
-  }
-
-  Results.of(machine, ended)
+  Results.of(machine, effect.finished(machine, end))
 }
 
 proof fn closing_finds_longest(marks: [Mark], ending: [Mark], close: Mark) {

@@ -24,9 +24,15 @@ internal proof fn pass_fits(
 }
 
 // All that an ending does happens at the stream's end.
-internal proof fn ending_fits(track: Track, edges: [SpanEdge], end: Position, span: Int) {
-  require track.lies_within(0, end)
-  claim track.then(track_of(marked(edges, end, end, span))).lies_within(0, end)
+internal proof fn ending_fits(
+  track: Track,
+  edges: [SpanEdge],
+  start: Position,
+  end: Position,
+  span: Int,
+) {
+  require track.lies_within(start, end)
+  claim track.then(track_of(marked(edges, end, end, span))).lies_within(start, end)
 
   track_fits(marked(edges, end, end, span), end, end)
 }

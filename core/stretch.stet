@@ -1,12 +1,40 @@
 // What's certain about one unbroken range of a stream, whichever way it was entered.
 
 import ./effect { Effect }
-import ./entries { Entry }
+import ./entries { Entry, are_states_of }
+import ./machine { Machine, max_amount }
 import ./range { Position, Range }
 import ./spans { Mark, Track }
 
 // A whole unbroken range that has arrived, with its effect from each state.
 internal data Stretch { range: Range, effects: [Effect] }
+
+internal spec fn Stretch.fits(self, machine: Machine) -> Bool {
+  @range.start <= @range.end and @effects.size == machine.states.size and every effect in @effects {
+    effect.state < machine.states.size
+      and effect.counts.size == machine.counters.size
+      and effect.tracks.size == machine.spans.size
+      and every track in effect.tracks { track.lies_within(@range.start, @range.end) }
+  }
+}
+
+// Whether no count is more than its symbols and this many endings could add.
+internal spec fn Stretch.is_bounded(self, endings: Int) -> Bool {
+  most = max_amount * (@range.end - @range.start + endings)
+  every effect in @effects {
+    every count in effect.counts { -most <= count <= most }
+  }
+}
+
+// Whether they fit the machine, and are in order with a gap between any two.
+internal spec fn are_stretches(stretches: [Stretch], machine: Machine, endings: Int) -> Bool {
+  (every stretch in stretches { stretch.fits(machine) and stretch.is_bounded(endings) })
+    and every later in 0..stretches.size {
+      every earlier in 0..later { stretches[earlier].range.end < stretches[later].range.start }
+    }
+}
+
+internal spec fn end_of(stretches: [Stretch]) -> Position { stretches.last()?.range.end else 0 }
 
 // What the symbols that have arrived add to a counter lies between these, or is one of them.
 pub data Bounds { least: i128, most: i128 }
@@ -16,6 +44,15 @@ pub data CertainSpan { size: Position, within: Range }
 
 // The least and the most that its readings add to a counter.
 internal fn Stretch.bounds(self, entries: [Entry], counter: Size) -> Bounds {
+  proved require are_states_of(entries, @effects.size)
+  proved require every effect in @effects { counter < effect.counts.size }
+  claim every entry in entries {
+    result.least <= @effects[entry.state].counts[counter] <= result.most
+  }
+
+  claim any entry in entries { @effects[entry.state].counts[counter] == result.least }
+  claim any entry in entries { @effects[entry.state].counts[counter] == result.most }
+
   first = @effects[entries[0].state].counts[counter]
   var least = first, most = first
   for entry in entries[1..] {
@@ -29,6 +66,11 @@ internal fn Stretch.bounds(self, entries: [Entry], counter: Size) -> Bounds {
 
 // The span that's certain whichever of its readings is the true one, unless one of them has none.
 internal fn Stretch.offer(self, entries: [Entry], span: Size, may_discard: Bool) -> CertainSpan? {
+  proved require are_states_of(entries, @effects.size)
+  proved require every effect in @effects {
+    span < effect.tracks.size and effect.tracks[span].lies_within(@range.start, @range.end)
+  }
+
   var within = try @longest(entries[0], span, may_discard)
   var size = within.size()
   for entry in entries[1..] {
@@ -43,6 +85,12 @@ internal fn Stretch.offer(self, entries: [Entry], span: Size, may_discard: Bool)
 // The longest span of one reading. One that's open at either end is measured to there, though at
 // the far end it only counts if nothing could discard it later.
 fn Stretch.longest(self, entry: Entry, span: Size, may_discard: Bool) -> Range? {
+  proved require entry.state < @effects.size, span < @effects[entry.state].tracks.size
+  claim if result is some(found)
+      and @effects[entry.state].tracks[span].lies_within(@range.start, @range.end) {
+    @range.start <= found.start <= found.end <= @range.end
+  }
+
   var track = @effects[entry.state].tracks[span]
   if entry.is_open {
     track = Track.of(Mark { edge: :open, at: @range.start }).then(track)
