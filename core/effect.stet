@@ -96,32 +96,35 @@ internal fn Effect.finished(self, machine: Machine, end: Position) -> Effect {
   require @state < machine.states.size
   require @counts.size == machine.counters.size, @tracks.size == machine.spans.size
 
-  spec ending = machine.endings[@state]
-
-  claim result.state == @state
-  claim result.counts.size == @counts.size and result.tracks.size == @tracks.size
-  claim every counter, count in result.counts {
-    count == @counts[counter] + added(ending.adds, counter)
-  }
-
-  claim every span, track in result.tracks {
-    track == @tracks[span]
-      .then(track_of(marked(ending.edges, end, end, span)))
-      .then(Track.of(Mark { edge: :close, at: end }))
-  }
-
+  claim result.is_finish(self, machine, end)
   claim every start: Position {
     every span, track in result.tracks {
       if @tracks[span].lies_within(start, end) { track.lies_within(start, end) }
     }
   } by {
-    ending_fits(@tracks[span], ending.edges, start, end, span)
+    ending_fits(@tracks[span], machine.endings[@state].edges, start, end, span)
   }
 
   var ended = copy self
   ended.apply(machine.endings[@state], end, end)
   for edit track in ended.tracks { track = track.then(Track.of(Mark { edge: :close, at: end })) }
   ended
+}
+
+internal spec fn Effect.is_finish(self, before: Effect, machine: Machine, end: Position) -> Bool {
+  ending = machine.endings.get(before.state) else return false
+  @state == before.state
+    and @counts.size == before.counts.size
+    and @tracks.size == before.tracks.size
+    and (every counter, count in @counts {
+      count == before.counts[counter] + added(ending.adds, counter)
+    })
+    and every span, track in @tracks {
+      track
+        == before.tracks[span]
+          .then(track_of(marked(ending.edges, end, end, span)))
+          .then(Track.of(Mark { edge: :close, at: end }))
+    }
 }
 
 // This effect followed by the next, which has to begin in the state where this one ends.

@@ -2,7 +2,7 @@
 
 import ./machine { Machine, SpanEdge }
 import ./pass { state_after }
-import ./range { Position }
+import ./range { Position, max_position }
 
 // A state, and whether one kind of span is open in it.
 internal data Entry { state: Size, is_open: Bool }
@@ -169,6 +169,19 @@ internal proof fn symbols_reach(machine: Machine, from: Entry, symbols: [u8], sp
     entry_carries_on(machine, first_entry(machine), path.symbols, symbols, span)
     path_reaches(machine, Path { symbols: path.symbols + symbols }, span)
   }
+}
+
+// So whatever comes before a stretch, one of its readings is the true one.
+internal proof fn true_entry_is_entry(machine: Machine, before: [u8], span: Size?) {
+  require before.size <= max_position
+  claim is_entry(
+    machine,
+    before.size,
+    entry_after(machine, first_entry(machine), before, span),
+    span,
+  )
+
+  if not before.is_empty() { path_reaches(machine, Path { symbols: before }, span) }
 }
 
 proof fn path_reaches(machine: Machine, path: Path, span: Size?) {

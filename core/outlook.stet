@@ -1,11 +1,14 @@
 // Says what's certain from all of a stream that has arrived, despite its gaps.
 
-import ./entries { Entries }
+import ./entries { Entries, true_entry_is_entry }
 import ./machine { Machine, max_amount }
+import ./pass
 import ./range { Position, Range }
+import ./readings { finished_has_readings, has_passes, has_readings, unfinished_has_readings }
 import ./results { named }
 import ./scan { from_every_state }
-import ./stretch { Bounds, CertainSpan, Stretch, are_stretches, end_of }
+import ./stretch { Bounds, CertainSpan, Stretch, are_stretches, end_of, ranges_of }
+import ./true_counts { true_sum }
 
 pub data Outlook {
   // The number of symbols that have arrived.
@@ -16,32 +19,101 @@ pub data Outlook {
   longest: Map<Text, CertainSpan?>,
 }
 
+// Whether this is what the readings of these ranges of the stream have in common.
+internal spec fn Outlook.sums_up(
+  self,
+  machine: Machine,
+  stream: [u8],
+  length: Position?,
+  ranges: [Range],
+) -> Bool {
+  every counter, name in machine.counters {
+    @totals.get(name) is some(bounds)
+      and bounds.least <= true_sum(machine, stream, length, ranges, counter) <= bounds.most
+  }
+}
+
 internal fn Outlook.of(machine: Machine, stretches: [Stretch], length: Position?) -> Outlook {
   proved require are_stretches(stretches, machine, 0)
+  proved require every stretch in stretches {
+    stretch.range.start < stretch.range.end <= (length else stretch.range.end)
+  }
+
+  spec ranges = if length == 0 { [Range { start: 0, end: 0 }][..] } else { ranges_of(stretches) }
+
+  claim result.totals.keys() == machine.counters and result.longest.keys() == machine.spans
+  claim result.arrived == ranges_of(stretches).sum(range => range.end - range.start)
+  claim every stream: List<u8> {
+    if every stretch in stretches { has_passes(stretch, machine, stream) } {
+      result.sums_up(machine, stream, length, ranges)
+    }
+  }
 
   // An empty stream still has an ending to run, so it counts as one stretch.
   if length == 0 {
     empty = from_every_state(machine, 0, [])
-    return sum_up_to_end(machine, [], Stretch { range: Range { start: 0, end: 0 }, effects: empty })
+    return sum_up_to_end(machine, [Stretch { range: Range { start: 0, end: 0 }, effects: empty }])
   }
 
   if stretches.last() is some(last) and length == last.range.end {
-    return sum_up_to_end(machine, stretches[..stretches.size - 1], last)
+    return sum_up_to_end(machine, stretches)
+  }
+
+  prove every stream: List<u8> {
+    every stretch in stretches {
+      if has_passes(stretch, machine, stream) { has_readings(stretch, machine, stream, length) }
+    }
+  } by {
+    unfinished_has_readings(stretch, machine, stream, length)
   }
 
   sum_up(machine, stretches)
 }
 
 // The last stretch reaches the stream's end, so each of its readings finishes as a stream does.
-fn sum_up_to_end(machine: Machine, earlier: [Stretch], last: Stretch) -> Outlook {
-  proved require are_stretches(earlier + [last], machine, 0)
+fn sum_up_to_end(machine: Machine, stretches: [Stretch]) -> Outlook {
+  proved require stretches.size > 0, are_stretches(stretches, machine, 0)
+  claim result.totals.keys() == machine.counters and result.longest.keys() == machine.spans
+  claim result.arrived == ranges_of(stretches).sum(range => range.end - range.start)
+  claim every stream: List<u8> {
+    if every stretch in stretches { has_passes(stretch, machine, stream) } {
+      result.sums_up(machine, stream, end_of(stretches), ranges_of(stretches))
+    }
+  }
 
+  last = stretches[stretches.size - 1]
   finished = last.effects.map(effect => effect.finished(machine, last.range.end))
-  sum_up(machine, earlier + [Stretch { range: last.range, effects: finished }])
+  ended = stretches[..stretches.size - 1] + [Stretch { range: last.range, effects: finished }]
+
+  prove ranges_of(ended) == ranges_of(stretches)
+  prove every stream: List<u8> {
+    every index, stretch in stretches {
+      if has_passes(stretch, machine, stream) {
+        has_readings(ended[index], machine, stream, last.range.end)
+      }
+    }
+  } by {
+    if index == stretches.size - 1 {
+      finished_has_readings(stretch, ended[index], machine, stream)
+    } else {
+      unfinished_has_readings(stretch, machine, stream, last.range.end)
+    }
+  }
+
+  sum_up(machine, ended)
 }
 
 fn sum_up(machine: Machine, stretches: [Stretch]) -> Outlook {
   proved require are_stretches(stretches, machine, 1)
+  claim result.totals.keys() == machine.counters and result.longest.keys() == machine.spans
+  claim result.arrived == ranges_of(stretches).sum(range => range.end - range.start)
+  claim every stream: List<u8> {
+    every length: Position? {
+      if every stretch in stretches { has_readings(stretch, machine, stream, length) } {
+        result.sums_up(machine, stream, length, ranges_of(stretches))
+      }
+    }
+  }
 
   states = Entries(machine, none)
   totals = List.filled_by(
@@ -52,6 +124,7 @@ fn sum_up(machine: Machine, stretches: [Stretch]) -> Outlook {
   var arrived: Position = 0
   for done, stretch in stretches {
     invariant arrived <= end_of(stretches[..done])
+    invariant arrived == ranges_of(stretches)[..done].sum(range => range.end - range.start)
 
     arrived += stretch.range.size()
   }
@@ -66,12 +139,40 @@ fn sum_up(machine: Machine, stretches: [Stretch]) -> Outlook {
 fn sum_bounds(machine: Machine, stretches: [Stretch], entries: Entries, counter: Size) -> Bounds {
   proved require are_stretches(stretches, machine, 1), entries.are_exact(machine, none)
   proved require counter < machine.counters.size
+  claim every stream: List<u8> {
+    every length: Position? {
+      if every stretch in stretches { has_readings(stretch, machine, stream, length) } {
+        result.least
+          <= true_sum(machine, stream, length, ranges_of(stretches), counter)
+          <= result.most
+      }
+    }
+  }
 
   var sum = Bounds { least: 0, most: 0 }
   for done, stretch in stretches {
     spec limit = if done == 0 { 0 } else { max_amount * (stretches[done - 1].range.end + 1) }
 
     invariant -limit <= sum.least <= limit and -limit <= sum.most <= limit
+    invariant every stream: List<u8> {
+      every length: Position? {
+        if every each in stretches { has_readings(each, machine, stream, length) } {
+          sum.least
+            <= true_sum(machine, stream, length, ranges_of(stretches)[..done], counter)
+            <= sum.most
+        }
+      }
+    }
+
+    prove every stream: List<u8> {
+      if stretch.range.start <= stream.size {
+        any entry in entries.at(stretch.range.start) {
+          entry.state == pass.state_after(machine, machine.start, stream[..stretch.range.start])
+        }
+      }
+    } by {
+      true_entry_is_entry(machine, stream[..stretch.range.start], none)
+    }
 
     bounds = stretch.bounds(entries.at(stretch.range.start), counter)
     sum = Bounds { least: sum.least + bounds.least, most: sum.most + bounds.most }

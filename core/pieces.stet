@@ -3,6 +3,7 @@
 import sorted { SortedMap }
 import ./machine { Machine, Signature }
 import ./range { Position, Range, are_in_order_and_apart }
+import ./readings { has_passes }
 import ./refusal { Refusal }
 import ./stretch { Stretch, are_stretches }
 import ./summary { Summary }
@@ -114,9 +115,17 @@ internal fn Pieces.end(self) -> Position {
 internal fn Pieces.stretches(self) -> List<Stretch> {
   spec all = @by_start.entries()
 
-  claim result.size == all.size
-  claim every index, stretch in result {
-    stretch.range == all[index].value.range and stretch.effects == all[index].value.effects
+  claim every stretch in result { stretch.range.start < stretch.range.end }
+  claim every at: Position {
+    @covers(at) == any stretch in result { stretch.range.has(at) }
+  }
+
+  claim every machine: Machine {
+    every stream: List<u8> {
+      if @describes(machine, stream) {
+        every stretch in result { has_passes(stretch, machine, stream) }
+      }
+    }
   }
 
   claim every machine: Machine {

@@ -34,6 +34,10 @@ internal spec fn are_stretches(stretches: [Stretch], machine: Machine, endings: 
     }
 }
 
+internal spec fn ranges_of(stretches: [Stretch]) -> [Range] {
+  stretches.map(stretch => stretch.range)
+}
+
 internal spec fn end_of(stretches: [Stretch]) -> Position { stretches.last()?.range.end else 0 }
 
 // What the symbols that have arrived add to a counter lies between these, or is one of them.

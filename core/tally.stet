@@ -4,10 +4,12 @@ import ./effect { Effect }
 import ./machine { Machine }
 import ./outlook { Outlook }
 import ./pieces { Pieces }
-import ./range { Position, Range, are_in_order_and_apart }
+import ./range { Position, Range, are_in_order_and_apart, max_position }
 import ./refusal { Refusal }
 import ./results { Results, spans_lie_within }
+import ./stretch { ranges_of }
 import ./summary { Summary }
+import ./true_counts { added_by_arrived, arrived_before, sizes_add_up, true_sum, true_sum_is_added }
 
 pub type Tally {
   pub readonly machine: Machine,
@@ -34,6 +36,11 @@ pub spec fn Tally.covers(self, at: Position) -> Bool { @pieces.covers(at) }
 
 // Whether all that has been accepted agrees with this stream.
 pub spec fn Tally.describes(self, stream: [u8]) -> Bool { @pieces.describes(@machine, stream) }
+
+// Whether the whole stream could turn out to be this one.
+pub spec fn Tally.could_be(self, stream: [u8]) -> Bool {
+  @describes(stream) and (@length is none or @length == stream.size)
+}
 
 // If the stream's length isn't known yet, leave it out and call `set_length` later.
 pub fn Tally.new(machine: Machine, length: Position? = none) -> Tally {
@@ -158,4 +165,35 @@ pub fn Tally.report(self) -> Report {
 }
 
 // What's certain from all that has arrived, including the chunks after a gap.
-pub fn Tally.outlook(self) -> Outlook { Outlook.of(@machine, @pieces.stretches(), @length) }
+pub fn Tally.outlook(self) -> Outlook {
+  claim result.totals.keys() == @machine.counters and result.longest.keys() == @machine.spans
+  claim result.arrived == arrived_before(self, max_position)
+
+  // Whatever the missing symbols turn out to be, the bounds hold what the others add in one pass.
+  claim every stream: List<u8> {
+    if @could_be(stream) {
+      every counter, name in @machine.counters {
+        result.totals.get(name) is some(bounds)
+          and bounds.least <= added_by_arrived(self, stream, counter) <= bounds.most
+      }
+    }
+  }
+
+  stretches = @pieces.stretches()
+  spec ranges = if @length == 0 { [Range { start: 0, end: 0 }][..] } else { ranges_of(stretches) }
+
+  prove every stretch in stretches { @covers(stretch.range.end - 1) }
+  proof sizes_add_up(self, ranges_of(stretches), max_position)
+  prove every stream: List<u8> {
+    every counter: Size {
+      if @could_be(stream) {
+        true_sum(@machine, stream, @length, ranges, counter)
+          == added_by_arrived(self, stream, counter)
+      }
+    }
+  } by {
+    true_sum_is_added(self, stream, ranges, counter)
+  }
+
+  Outlook.of(@machine, stretches, @length)
+}
