@@ -135,7 +135,7 @@ fn Entry.after(self, machine: Machine, symbol: u8, span: Size?) -> Entry {
 }
 
 // Whether the span is open after these edges, or none if they leave it as it was.
-fn leaves_open(edges: [SpanEdge], span: Size?) -> Bool? {
+internal fn leaves_open(edges: [SpanEdge], span: Size?) -> Bool? {
   (try edges.last_where(each => each.span == span)).edge is :open
 }
 

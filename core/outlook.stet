@@ -4,7 +4,10 @@ import ./entries { Entries, true_entry_is_entry }
 import ./machine { Machine, max_amount }
 import ./pass
 import ./range { Position, Range }
-import ./readings { finished_has_readings, has_passes, has_readings, unfinished_has_readings }
+import ./readings {
+  all_readings_meet, finished_has_readings, has_passes, has_readings, longest_is_read, reading_span,
+  unfinished_has_readings,
+}
 import ./results { named }
 import ./scan { from_every_state }
 import ./stretch { Bounds, CertainSpan, Stretch, are_stretches, end_of, ranges_of }
@@ -27,10 +30,37 @@ internal spec fn Outlook.sums_up(
   length: Position?,
   ranges: [Range],
 ) -> Bool {
-  every counter, name in machine.counters {
+  (every counter, name in machine.counters {
     @totals.get(name) is some(bounds)
       and bounds.least <= true_sum(machine, stream, length, ranges, counter) <= bounds.most
-  }
+  })
+    and every span, name in machine.spans {
+      @longest.get(name) is some(longest)
+        and is_best(longest, machine, stream, length, ranges, span)
+    }
+}
+
+// Whether all of one range's readings meet this span, and no range's all meet a larger one.
+internal spec fn is_best(
+  best: CertainSpan?,
+  machine: Machine,
+  stream: [u8],
+  length: Position?,
+  ranges: [Range],
+  span: Size,
+) -> Bool {
+  (if best is some(certain) {
+    any range in ranges {
+      all_readings_meet(machine, stream, length, range, span, certain)
+    }
+  })
+    and every range in ranges {
+      every other: CertainSpan {
+        if all_readings_meet(machine, stream, length, range, span, other) {
+          best is some(certain) and certain.size >= other.size
+        }
+      }
+    }
 }
 
 internal fn Outlook.of(machine: Machine, stretches: [Stretch], length: Position?) -> Outlook {
@@ -185,13 +215,44 @@ fn sum_bounds(machine: Machine, stretches: [Stretch], entries: Entries, counter:
 fn best_offer(machine: Machine, stretches: [Stretch], span: Size) -> CertainSpan? {
   proved require are_stretches(stretches, machine, 1), span < machine.spans.size
 
+  claim every stream: List<u8> {
+    every length: Position? {
+      if every stretch in stretches { has_readings(stretch, machine, stream, length) } {
+        is_best(result, machine, stream, length, ranges_of(stretches), span)
+      }
+    }
+  }
+
   entries = Entries(machine, span)
   may_discard = machine.may_discard(span)
   var best: CertainSpan? = none
-  for stretch in stretches {
-    offer = stretch.offer(entries.at(stretch.range.start), span, may_discard) else continue
-    if best is some(earlier) and earlier.size >= offer.size { continue }
-    best = offer
+  for done, stretch in stretches {
+    invariant every stream: List<u8> {
+      every length: Position? {
+        if every each in stretches { has_readings(each, machine, stream, length) } {
+          is_best(best, machine, stream, length, ranges_of(stretches)[..done], span)
+        }
+      }
+    }
+
+    offer = stretch.offer(entries.at(stretch.range.start), span, may_discard)
+
+    prove every stream: List<u8> {
+      every length: Position? {
+        if has_readings(stretch, machine, stream, length) {
+          is_best(offer, machine, stream, length, [stretch.range], span)
+        }
+      }
+    } by {
+      prove every entry in entries.at(stretch.range.start) {
+        stretch.longest(entry, span, may_discard)
+          == reading_span(machine, stream, length, stretch.range, entry, span)
+      } by {
+        longest_is_read(stretch, machine, stream, length, entry, span)
+      }
+    }
+
+    if offer is some(found) and found.size > (best?.size else -1) { best = found }
   }
 
   best

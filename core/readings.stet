@@ -1,13 +1,14 @@
 // Defines the readings of a stretch, from the stream's own symbols. It's only for claims, and never
 // runs.
 
-import ./effect { Effect }
+import ./entries { Entry, is_entry }
 import ./machine { Machine, added }
 import ./pass { count_in, marked, marks_in, state_after }
 import ./range { Position, Range }
 import ./scan { are_passes }
-import ./spans { Mark, track_of, tracks_join }
-import ./stretch { Stretch }
+import ./span_survival { closing, opening }
+import ./spans { Mark, longest_span, track_finds_longest, track_of, tracks_join }
+import ./stretch { CertainSpan, Stretch }
 
 // What a reading adds to one counter. It finishes if its range reaches the known length.
 internal spec fn reading_count(
@@ -42,6 +43,52 @@ internal spec fn reading_marks(
   if length != range.end { return marks }
   ending = machine.endings[state_after(machine, from, symbols)]
   marks + marked(ending.edges, range.end, range.end, span) + [Mark { edge: :close, at: range.end }]
+}
+
+// Those marks, with a span that's open at either end measured to there.
+internal spec fn span_marks(
+  machine: Machine,
+  stream: [u8],
+  length: Position?,
+  range: Range,
+  entry: Entry,
+  span: Size,
+) -> [Mark] {
+  require entry.state < machine.states.size, range.start <= range.end <= stream.size
+
+  opening(entry.is_open, range.start)
+    + reading_marks(machine, stream, length, range, entry.state, span)
+    + closing(machine.may_discard(span), range.end)
+}
+
+internal spec fn reading_span(
+  machine: Machine,
+  stream: [u8],
+  length: Position?,
+  range: Range,
+  entry: Entry,
+  span: Size,
+) -> Range? {
+  require entry.state < machine.states.size, range.start <= range.end <= stream.size
+
+  longest_span(span_marks(machine, stream, length, range, entry, span))
+}
+
+// Whether each reading's longest span has at least this size, and lies within this range.
+internal spec fn all_readings_meet(
+  machine: Machine,
+  stream: [u8],
+  length: Position?,
+  range: Range,
+  span: Size,
+  certain: CertainSpan,
+) -> Bool {
+  range.start <= range.end <= stream.size and every entry: Entry {
+    if is_entry(machine, range.start, entry, span) {
+      reading_span(machine, stream, length, range, entry, span) is some(longest)
+        and certain.is_met_by(longest)
+    }
+  }
 }
 
 // Whether its effects are those of one pass over its range, from every state.
@@ -109,4 +156,23 @@ internal proof fn finished_has_readings(
       marked(machine.endings[stretch.effects[from].state].edges, end, end, span),
     )
   }
+}
+
+internal proof fn longest_is_read(
+  stretch: Stretch,
+  machine: Machine,
+  stream: [u8],
+  length: Position?,
+  entry: Entry,
+  span: Size,
+) {
+  require has_readings(stretch, machine, stream, length), stretch.fits(machine)
+  require entry.state < machine.states.size, span < machine.spans.size
+  claim stretch.longest(entry, span, machine.may_discard(span))
+    == reading_span(machine, stream, length, stretch.range, entry, span)
+
+  opened = opening(entry.is_open, stretch.range.start)
+  marks = reading_marks(machine, stream, length, stretch.range, entry.state, span)
+  tracks_join(opened, marks)
+  track_finds_longest(span_marks(machine, stream, length, stretch.range, entry, span))
 }

@@ -67,7 +67,7 @@ fn longer(earlier: Range?, later: Range?) -> Range? {
 // What the marks mean, when they're read one by one. These definitions don't use tracks.
 
 // Where the span that's open after these marks began. Opening an open span changes nothing.
-spec fn open_since(marks: [Mark]) -> Position? {
+internal spec fn open_since(marks: [Mark]) -> Position? {
   claim if result is some(start) {
     any mark in marks { mark.at == start }
   }
@@ -77,7 +77,7 @@ spec fn open_since(marks: [Mark]) -> Position? {
 }
 
 // The span that the last of these marks closes, if it closes one.
-spec fn just_closed(marks: [Mark]) -> Range? {
+internal spec fn just_closed(marks: [Mark]) -> Range? {
   last = try marks.last()
   start = try open_since(marks[..marks.size - 1])
   if last.edge is :close { Range { start, end: last.at } } else { none }

@@ -46,6 +46,10 @@ pub data Bounds { least: i128, most: i128 }
 // One span has at least `size` of its symbols within this range. It may reach outside it too.
 pub data CertainSpan { size: Position, within: Range }
 
+pub spec fn CertainSpan.is_met_by(self, part: Range) -> Bool {
+  @within.start <= part.start and part.end <= @within.end and part.end - part.start >= @size
+}
+
 // The least and the most that its readings add to a counter.
 internal fn Stretch.bounds(self, entries: [Entry], counter: Size) -> Bounds {
   proved require are_states_of(entries, @effects.size)
@@ -75,6 +79,16 @@ internal fn Stretch.offer(self, entries: [Entry], span: Size, may_discard: Bool)
     span < effect.tracks.size and effect.tracks[span].lies_within(@range.start, @range.end)
   }
 
+  claim if result is some(offer) {
+    every entry in entries {
+      @longest(entry, span, may_discard) is some(longest) and offer.is_met_by(longest)
+    }
+  }
+
+  claim any entry in entries {
+    @longest(entry, span, may_discard).map(longest => longest.size()) == result?.size
+  }
+
   var within = try @longest(entries[0], span, may_discard)
   var size = within.size()
   for entry in entries[1..] {
@@ -88,7 +102,7 @@ internal fn Stretch.offer(self, entries: [Entry], span: Size, may_discard: Bool)
 
 // The longest span of one reading. One that's open at either end is measured to there, though at
 // the far end it only counts if nothing could discard it later.
-fn Stretch.longest(self, entry: Entry, span: Size, may_discard: Bool) -> Range? {
+internal fn Stretch.longest(self, entry: Entry, span: Size, may_discard: Bool) -> Range? {
   proved require entry.state < @effects.size, span < @effects[entry.state].tracks.size
   claim if result is some(found)
       and @effects[entry.state].tracks[span].lies_within(@range.start, @range.end) {

@@ -5,6 +5,8 @@ import ./machine { Machine }
 import ./outlook { Outlook }
 import ./pieces { Pieces }
 import ./range { Position, Range, are_in_order_and_apart, max_position }
+import ./true_spans { has_span, offer_is_true }
+import ./readings { all_readings_meet }
 import ./refusal { Refusal }
 import ./results { Results, spans_lie_within }
 import ./stretch { ranges_of }
@@ -175,6 +177,25 @@ pub fn Tally.outlook(self) -> Outlook {
       every counter, name in @machine.counters {
         result.totals.get(name) is some(bounds)
           and bounds.least <= added_by_arrived(self, stream, counter) <= bounds.most
+      }
+    }
+  }
+
+  // And the stream has each span that's called certain.
+  claim every stream: List<u8> {
+    every span, name in @machine.spans {
+      if @could_be(stream) and result.longest.get(name) is some(some(certain)) {
+        has_span(@machine, stream, span, certain)
+      }
+    }
+  } by {
+    if result.longest.get(name) is some(some(certain)) {
+      prove every range: Range {
+        if all_readings_meet(@machine, stream, @length, range, span, certain) {
+          has_span(@machine, stream, span, certain)
+        }
+      } by {
+        offer_is_true(@machine, stream, @length, range, span, certain)
       }
     }
   }
