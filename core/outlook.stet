@@ -8,7 +8,7 @@ import ./readings {
   all_readings_meet, finished_has_readings, has_passes, has_readings, longest_is_read, reading_span,
   unfinished_has_readings,
 }
-import ./results { named }
+import ./results { Results, named }
 import ./scan { from_every_state }
 import ./stretch { Bounds, CertainSpan, Stretch, are_stretches, end_of, ranges_of }
 import ./true_counts { true_sum }
@@ -22,6 +22,20 @@ pub data Outlook {
   longest: Map<Text, CertainSpan?>,
 }
 
+// Whether this leaves no doubt, and says just what these results do.
+pub spec fn Outlook.is_exactly(self, results: Results) -> Bool {
+  @totals.keys() == results.totals.keys()
+    and @longest.keys() == results.longest.keys()
+    and (every name, total in results.totals {
+      @totals.get(name) is some(bounds) and bounds.least == total and bounds.most == total
+    })
+    and every name, longest in results.longest {
+      @longest.get(name) is some(certain)
+        and certain?.within == longest
+        and certain?.size == longest.map(span => span.size())
+    }
+}
+
 // Whether this is what the readings of these ranges of the stream have in common.
 internal spec fn Outlook.sums_up(
   self,
@@ -33,6 +47,7 @@ internal spec fn Outlook.sums_up(
   (every counter, name in machine.counters {
     @totals.get(name) is some(bounds)
       and bounds.least <= true_sum(machine, stream, length, ranges, counter) <= bounds.most
+      and (bounds.least == bounds.most or any range in ranges { range.start > 0 })
   })
     and every span, name in machine.spans {
       @longest.get(name) is some(longest)
@@ -52,6 +67,7 @@ internal spec fn is_best(
   (if best is some(certain) {
     any range in ranges {
       all_readings_meet(machine, stream, length, range, span, certain)
+        and (certain.size == certain.within.size() or range.start > 0)
     }
   })
     and every range in ranges {
@@ -169,6 +185,7 @@ fn sum_up(machine: Machine, stretches: [Stretch]) -> Outlook {
 fn sum_bounds(machine: Machine, stretches: [Stretch], entries: Entries, counter: Size) -> Bounds {
   proved require are_stretches(stretches, machine, 1), entries.are_exact(machine, none)
   proved require counter < machine.counters.size
+  claim result.least == result.most or any range in ranges_of(stretches) { range.start > 0 }
   claim every stream: List<u8> {
     every length: Position? {
       if every stretch in stretches { has_readings(stretch, machine, stream, length) } {
@@ -184,6 +201,7 @@ fn sum_bounds(machine: Machine, stretches: [Stretch], entries: Entries, counter:
     spec limit = if done == 0 { 0 } else { max_amount * (stretches[done - 1].range.end + 1) }
 
     invariant -limit <= sum.least <= limit and -limit <= sum.most <= limit
+    invariant sum.least == sum.most or any range in ranges_of(stretches) { range.start > 0 }
     invariant every stream: List<u8> {
       every length: Position? {
         if every each in stretches { has_readings(each, machine, stream, length) } {

@@ -5,7 +5,7 @@ import ./machine { Machine, Signature }
 import ./range { Position, Range, are_in_order_and_apart }
 import ./readings { has_passes }
 import ./refusal { Refusal }
-import ./stretch { Stretch, are_stretches }
+import ./stretch { Stretch, are_stretches, ranges_of }
 import ./summary { Summary }
 
 internal type Pieces { internal readonly signature: Signature, by_start: SortedMap<Int, Summary> }
@@ -28,6 +28,10 @@ internal spec fn Pieces.covers(self, at: Position) -> Bool {
 
 internal spec fn Pieces.describes(self, machine: Machine, stream: [u8]) -> Bool {
   every piece in @by_start.entries() { piece.value.describes(machine, stream) }
+}
+
+internal spec fn Pieces.ranges(self) -> [Range] {
+  @by_start.entries().map(piece => piece.value.range)
 }
 
 // Whether `both` is all of the last unbroken part of the chunk that's covered already.
@@ -115,6 +119,7 @@ internal fn Pieces.end(self) -> Position {
 internal fn Pieces.stretches(self) -> List<Stretch> {
   spec all = @by_start.entries()
 
+  claim ranges_of(result) == @ranges()
   claim every stretch in result { stretch.range.start < stretch.range.end }
   claim every at: Position {
     @covers(at) == any stretch in result { stretch.range.has(at) }

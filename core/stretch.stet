@@ -85,6 +85,7 @@ internal fn Stretch.offer(self, entries: [Entry], span: Size, may_discard: Bool)
     }
   }
 
+  claim if result is some(offer) and entries.size == 1 { offer.size == offer.within.size() }
   claim any entry in entries {
     @longest(entry, span, may_discard).map(longest => longest.size()) == result?.size
   }

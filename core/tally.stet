@@ -11,7 +11,9 @@ import ./refusal { Refusal }
 import ./results { Results, spans_lie_within }
 import ./stretch { ranges_of }
 import ./summary { Summary }
-import ./true_counts { added_by_arrived, arrived_before, sizes_add_up, true_sum, true_sum_is_added }
+import ./true_counts {
+  added_by_arrived, are_arrived, arrived_before, sizes_add_up, true_sum, true_sum_is_added,
+}
 
 pub type Tally {
   pub readonly machine: Machine,
@@ -38,6 +40,11 @@ pub spec fn Tally.covers(self, at: Position) -> Bool { @pieces.covers(at) }
 
 // Whether all that has been accepted agrees with this stream.
 pub spec fn Tally.describes(self, stream: [u8]) -> Bool { @pieces.describes(@machine, stream) }
+
+// The range of each stretch. A length of 0 counts as one that's empty.
+internal spec fn Tally.stretch_ranges(self) -> [Range] {
+  if @length == 0 { [Range { start: 0, end: 0 }] } else { @pieces.ranges() }
+}
 
 // Whether the whole stream could turn out to be this one.
 pub spec fn Tally.could_be(self, stream: [u8]) -> Bool {
@@ -200,21 +207,32 @@ pub fn Tally.outlook(self) -> Outlook {
     }
   }
 
+  // The laws in outlook_laws.stet rest on this.
+  claim every stream: List<u8> {
+    if @describes(stream) { result.sums_up(@machine, stream, @length, @stretch_ranges()) }
+  }
+
   stretches = @pieces.stretches()
-  spec ranges = if @length == 0 { [Range { start: 0, end: 0 }][..] } else { ranges_of(stretches) }
 
   prove every stretch in stretches { @covers(stretch.range.end - 1) }
   proof sizes_add_up(self, ranges_of(stretches), max_position)
   prove every stream: List<u8> {
     every counter: Size {
       if @could_be(stream) {
-        true_sum(@machine, stream, @length, ranges, counter)
+        true_sum(@machine, stream, @length, @stretch_ranges(), counter)
           == added_by_arrived(self, stream, counter)
       }
     }
   } by {
-    true_sum_is_added(self, stream, ranges, counter)
+    true_sum_is_added(self, stream, @stretch_ranges(), counter)
   }
 
   Outlook.of(@machine, stretches, @length)
+}
+
+internal proof fn stretches_are_what_arrived(tally: Tally) {
+  claim are_arrived(tally, tally.stretch_ranges(), tally.length else max_position)
+  claim tally.length == 0 or every range in tally.stretch_ranges() { range.start < range.end }
+
+  prove every range in tally.pieces.ranges() { tally.covers(range.end - 1) }
 }
