@@ -5,7 +5,6 @@ must only panic explicitly
 import ./chunkcount { Machine, Position, Range, Report, Summary, Table, Tally }
 import ./core/agreement
 import ./core/meaning { are_final_results, are_results_so_far }
-import ./core/outlook_laws
 import ./core/results { spans_lie_within }
 import ./core/validity { is_valid }
 
@@ -97,12 +96,4 @@ pub fn fetch_what_is_missing(take tally: Tally, stream: List<u8>) -> Report {
   }
 
   tally.report()
-}
-
-// Once the report is final, the outlook says just the same.
-pub proof fn final_outlook_is_exact(tally: Tally, stream: List<u8>) {
-  require tally.could_be(stream)
-  claim if tally.report() is :final(results) { tally.outlook().is_exactly(results) }
-
-  if tally.report() is :final(results) { outlook_laws.whole_is_exact(tally, stream, results) }
 }

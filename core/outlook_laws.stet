@@ -1,14 +1,77 @@
 // Proves how an outlook compares with the final report, and with other outlooks on its stream.
 
-import ./entries { first_entry }
-import ./range { Position, Range }
-import ./readings { all_readings_meet, reading_span }
+import ./entries { Entry, entry_after, first_entry, is_entry, symbols_reach }
+import ./machine { Machine }
+import ./range { Position, Range, max_position }
+import ./readings { all_readings_meet, reading_span, span_marks }
 import ./results { Results, spans_lie_within }
+import ./span_survival { longest_is_no_shorter }
 import ./stretch { CertainSpan }
-import ./tally { Tally, stretches_are_what_arrived }
+import ./tally { Tally, stretches_are_what_arrived, stretches_decide_outlook }
 import ./true_counts { are_arrived, true_sum }
+import ./true_spans { span_survives_growth }
 
-pub proof fn whole_is_exact(tally: Tally, stream: List<u8>, results: Results) {
+// Once the report is final, the outlook says just the same.
+pub proof fn final_outlook_is_exact(tally: Tally, stream: List<u8>) {
+  require tally.could_be(stream)
+  claim if tally.report() is :final(results) { tally.outlook().is_exactly(results) }
+
+  if tally.report() is :final(results) { whole_is_exact(tally, stream, results) }
+}
+
+// An outlook depends only on which symbols have arrived and on the length, and never on how they
+// were cut, ordered or grouped.
+pub proof fn outlook_ignores_cuts(ours: Tally, theirs: Tally, stream: List<u8>) {
+  require ours.describes(stream), theirs.describes(stream)
+  require has_grown(ours, theirs), has_grown(theirs, ours)
+  claim ours.outlook() == theirs.outlook()
+
+  stretches_are_what_arrived(ours)
+  stretches_are_what_arrived(theirs)
+  if ours.length != 0 {
+    ranges_are_the_same(
+      ours,
+      ours.stretch_ranges(),
+      theirs.stretch_ranges(),
+      ours.length else max_position,
+    )
+  }
+
+  stretches_decide_outlook(ours, theirs, stream)
+}
+
+// A certain size never shrinks as more arrives.
+pub proof fn certain_size_never_shrinks(earlier: Tally, later: Tally, stream: List<u8>) {
+  require earlier.describes(stream), later.describes(stream), has_grown(earlier, later)
+  claim every span, name in earlier.machine.spans {
+    if earlier.outlook().longest.get(name) is some(some(before)) {
+      later.outlook().longest.get(name) is some(some(after)) and after.size >= before.size
+    }
+  } by {
+    if earlier.outlook().longest.get(name) is some(some(before)) {
+      prove every inner in earlier.stretch_ranges() {
+        if all_readings_meet(earlier.machine, stream, earlier.length, inner, span, before) {
+          any outer in later.stretch_ranges() {
+            all_readings_meet(later.machine, stream, later.length, outer, span, anywhere(before))
+          }
+        }
+      } by {
+        stretch_is_kept(earlier, later, stream, inner, span, before)
+      }
+    }
+  }
+}
+
+// Whether the later tally has all that the earlier one does, including any length.
+pub spec fn has_grown(earlier: Tally, later: Tally) -> Bool {
+  earlier.machine == later.machine
+    and (earlier.length is none or earlier.length == later.length)
+    and every at: Position {
+      if earlier.covers(at) { later.covers(at) }
+    }
+}
+
+proof fn whole_is_exact(tally: Tally, stream: List<u8>, results: Results) {
   require tally.describes(stream), tally.length == stream.size
   require every at: Position {
     if at < stream.size { tally.covers(at) }
@@ -17,8 +80,9 @@ pub proof fn whole_is_exact(tally: Tally, stream: List<u8>, results: Results) {
   require results.are_final(tally.machine, stream), spans_lie_within(results, stream.size)
   claim tally.outlook().is_exactly(results)
 
-  (machine, outlook) = (tally.machine, tally.outlook())
+  machine = tally.machine
   whole = Range { start: 0, end: stream.size }
+  stretches_are_what_arrived(tally)
   if not stream.is_empty() {
     one_range_holds(tally, tally.stretch_ranges(), stream.size, whole)
   }
@@ -43,6 +107,91 @@ pub proof fn whole_is_exact(tally: Tally, stream: List<u8>, results: Results) {
         within,
       })
     }
+  }
+}
+
+proof fn stretch_is_kept(
+  earlier: Tally,
+  later: Tally,
+  stream: [u8],
+  inner: Range,
+  span: Size,
+  certain: CertainSpan,
+) {
+  require has_grown(earlier, later), earlier.stretch_ranges().has(inner)
+  require every outer in later.stretch_ranges() { outer.end <= stream.size }
+  require all_readings_meet(earlier.machine, stream, earlier.length, inner, span, certain)
+  claim any outer in later.stretch_ranges() {
+    all_readings_meet(later.machine, stream, later.length, outer, span, anywhere(certain))
+  }
+
+  stretches_are_what_arrived(earlier)
+  stretches_are_what_arrived(later)
+  if earlier.length != 0 {
+    prove later.covers(inner.end - 1)
+    one_range_holds(later, later.stretch_ranges(), later.length else max_position, inner)
+  }
+
+  prove every outer in later.stretch_ranges() {
+    if outer.start <= inner.start and inner.end <= outer.end {
+      all_readings_meet(later.machine, stream, later.length, outer, span, anywhere(certain))
+    }
+  } by {
+    offer_is_kept(later.machine, stream, earlier.length, inner, later.length, outer, span, certain)
+  }
+}
+
+spec fn anywhere(certain: CertainSpan) -> CertainSpan {
+  CertainSpan { size: certain.size, within: Range { start: 0, end: max_position } }
+}
+
+proof fn offer_is_kept(
+  machine: Machine,
+  stream: [u8],
+  inner_length: Position?,
+  inner: Range,
+  length: Position?,
+  outer: Range,
+  span: Size,
+  certain: CertainSpan,
+) {
+  require outer.start <= inner.start <= inner.end <= outer.end <= stream.size
+  require inner_length != inner.end or (length == inner.end and outer.end == inner.end)
+  require all_readings_meet(machine, stream, inner_length, inner, span, certain)
+  claim all_readings_meet(machine, stream, length, outer, span, anywhere(certain))
+
+  before = stream[outer.start..inner.start]
+  prove every from: Entry {
+    if is_entry(machine, outer.start, from, span) {
+      reading_span(machine, stream, length, outer, from, span) is some(longest)
+        and anywhere(certain).is_met_by(longest)
+    }
+  } by {
+    if not before.is_empty() { symbols_reach(machine, from, before, span) }
+    entry = entry_after(machine, from, before, span)
+    prove is_entry(machine, inner.start, entry, span)
+    span_survives_growth(machine, stream, inner_length, inner, length, outer, from, span)
+    if reading_span(machine, stream, inner_length, inner, entry, span) is some(part) {
+      longest_is_no_shorter(span_marks(machine, stream, length, outer, from, span), part)
+    }
+  }
+}
+
+// Two tallies that have the same symbols have the same stretches.
+proof fn ranges_are_the_same(tally: Tally, ours: [Range], theirs: [Range], end: Position) {
+  require are_arrived(tally, ours, end), are_arrived(tally, theirs, end)
+  require every range in ours { range.start < range.end }
+  require every range in theirs { range.start < range.end }
+  claim ours == theirs
+
+  if ours.last() is some(our) { prove tally.covers(our.end - 1) }
+  if theirs.last() is some(their) { prove tally.covers(their.end - 1) }
+  if ours.last() is some(our) and theirs.last() is some(their) {
+    prove our.end == their.end
+    prove our.start == 0 or not tally.covers(our.start - 1)
+    prove their.start == 0 or not tally.covers(their.start - 1)
+    prove our == their
+    ranges_are_the_same(tally, ours[..ours.size - 1], theirs[..theirs.size - 1], our.start)
   }
 }
 

@@ -121,6 +121,23 @@ internal spec fn has_readings(
     }
 }
 
+internal proof fn range_decides_stretch(
+  ours: Stretch,
+  theirs: Stretch,
+  machine: Machine,
+  stream: [u8],
+) {
+  require has_passes(ours, machine, stream), has_passes(theirs, machine, stream)
+  require ours.range == theirs.range
+  claim identical(ours, theirs)
+
+  prove every from, effect in ours.effects {
+    effect.counts == theirs.effects[from].counts and effect.tracks == theirs.effects[from].tracks
+  }
+
+  prove ours.effects == theirs.effects
+}
+
 internal proof fn unfinished_has_readings(
   stretch: Stretch,
   machine: Machine,

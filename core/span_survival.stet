@@ -63,6 +63,14 @@ internal proof fn span_survives(
   }
 }
 
+internal proof fn longest_is_no_shorter(marks: [Mark], part: Range) {
+  require close_around(marks, part)
+  claim longest_span(marks) is some(longest) and longest.size() >= part.size()
+
+  earlier = marks[..marks.size - 1]
+  if close_around(earlier, part) { longest_is_no_shorter(earlier, part) }
+}
+
 proof fn spans_only_begin_earlier(before: [Mark], is_open: Bool, start: Position, marks: [Mark]) {
   require leave(before, is_open, start)
 

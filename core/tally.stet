@@ -6,7 +6,7 @@ import ./outlook { Outlook }
 import ./pieces { Pieces }
 import ./range { Position, Range, are_in_order_and_apart, max_position }
 import ./true_spans { has_span, offer_is_true }
-import ./readings { all_readings_meet }
+import ./readings { all_readings_meet, range_decides_stretch }
 import ./refusal { Refusal }
 import ./results { Results, spans_lie_within }
 import ./stretch { ranges_of }
@@ -235,4 +235,21 @@ internal proof fn stretches_are_what_arrived(tally: Tally) {
   claim tally.length == 0 or every range in tally.stretch_ranges() { range.start < range.end }
 
   prove every range in tally.pieces.ranges() { tally.covers(range.end - 1) }
+}
+
+internal proof fn stretches_decide_outlook(ours: Tally, theirs: Tally, stream: List<u8>) {
+  require ours.machine == theirs.machine, ours.length == theirs.length
+  require ours.describes(stream), theirs.describes(stream)
+  require ours.stretch_ranges() == theirs.stretch_ranges()
+  claim ours.outlook() == theirs.outlook()
+
+  (left, right) = (ours.pieces.stretches(), theirs.pieces.stretches())
+  prove every stretch in left { ours.covers(stretch.range.start) }
+  prove every stretch in right { theirs.covers(stretch.range.start) }
+  prove ranges_of(left) == ranges_of(right)
+  prove every index, stretch in left { identical(stretch, right[index]) } by {
+    range_decides_stretch(stretch, right[index], ours.machine, stream)
+  }
+
+  prove identical(left, right)
 }
