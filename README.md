@@ -77,18 +77,51 @@ When the stream ends, the table's `endings` for its last state run, such as `End
 | `tally.add(summary)` | Adds a summary, and joins it to its neighbors. It refuses an overlap (even a repeat), a chunk past the end, or another table's summary. |
 | `tally.missing()` | Lists the ranges that haven't arrived. Without a length, those are just the gaps before the furthest chunk. |
 | `tally.report()` | Returns `:final(results)` if the length is known and nothing is missing. Otherwise it returns `:partial`, with what's `missing` and the results `so_far` for the `counted` symbols before the first gap. Those leave out a span that's still open. |
+| `tally.outlook()` | Says what's certain from all that has arrived, including the chunks after a gap. Ask at any time, since it changes nothing. |
 
 A refusal is a failure of type `Refusal`. An empty chunk is accepted anywhere, and changes nothing.
 
 To send a summary to another program that has the same table, use `bytes.encode` or `json.encode`. Reading one checks that it can be joined safely and that its spans lie within its chunk, but not that its numbers are true, so use a channel and workers that you trust. Nor can a tally tell that a chunk came from a different stream.
 
+## Outlooks
+A report stops at the first gap, and some chunks never come. An outlook uses all that has arrived. With the machine above, and two of twelve checks lost:
+
+```stet
+var tally = Tally(machine, length: 12)
+tally.add(Summary.of(machine, 0, ".x."))
+tally.add(Summary.of(machine, 5, "xxxx.x."))
+
+outlook = tally.outlook()
+outages = outlook.totals["outages"]
+Console.print("{outages.least} to {outages.most} outages began in {outlook.arrived} checks")
+if outlook.longest["outage"] is some(certain) {
+  Console.print("one lasted for at least {certain.size} of the checks in {certain.within}")
+}
+```
+
+That prints the following, since the run at 5 may have begun in the gap:
+
+    2 to 3 outages began in 10 checks
+    one lasted for at least 4 of the checks in 5..9
+
+**The least and the most don't bound the final total.** They bound what the symbols that have arrived add. Missing symbols add nothing to them, and may turn out to add any amount, even a negative one.
+
+A *stretch* is a whole unbroken range that has arrived. The one at position 0 has one *reading*, from the start state. Any other has a reading from each state that one or more symbols can lead to from the start, with a span open or shut as such symbols can leave it there. If the length is known and a stretch reaches it, its readings finish as a stream does. A length of 0 counts as one empty stretch.
+- **`totals`** has each counter's `least` and `most`: the least and the most that each stretch's readings add, summed exactly over the stretches.
+- **`longest`** has each span's `size` and the range that it's `within`, or none. If every reading of a stretch has a span, the stretch offers the smallest size among their longest spans, within the smallest range that holds those. The largest offer wins, and the earliest wins a tie.
+- A span that's open at a stretch's start is measured from there. One that's still open at the end of an unfinished reading counts as far as it has gone, unless some row or ending discards that name. So the real span may be longer, and reach outside the range.
+
+An outlook ignores a gap's size, which can make it looser than it need be. After a gap of one symbol, it still allows for a state that takes ten to reach.
+
 ## Cost
 A summary's size is the states times the counters and spans, however long its chunk is. A tally keeps one for each unbroken range, and adds one in logarithmic time. Making a machine takes time for each row times each counter, which came to 3 s for 65,536 of each, so make it once.
+
+An outlook takes time for each stretch times a summary's size, and for each span times the table's size, however long the chunks and gaps are. It took 15 ms for 100,000 stretches of the table above, and 11 s for a table that opens and closes 65,536 kinds of span.
 
 Starting states share their work once they lead to the same state, so most machines read a chunk about once, at 100 to 200 MB/s on one core when we measured it. States that never meet, such as inside and outside quotes, each cost a reading.
 
 ## What's proved
-core/meaning.stet defines one sequential pass of a table as you wrote it, and `longest_span` in core/spans.stet says which span wins. proved.stet ties the calls together, from a table to its report. For every table and stream, and for calls that return:
+core/meaning.stet defines one sequential pass of a table as you wrote it, and `longest_span` in core/spans.stet says which span wins. proved.stet ties the calls together, from a table to its report, and core/outlook_laws.stet compares outlooks. For every table and stream, and for calls that return:
 - A table is accepted unless it has an unknown or repeated name, a state with no row for some symbol, a row that can never match, or a step that adds more than an Int holds (core/validity.stet). A `TableError` gives a fault that the table really has, with the right name or row in it.
 - Its machine starts in the table's start state, takes the first row that matches, and does just what that row's actions and the last state's endings say.
 - A chunk's summary says what one pass does from each state, and so does any join of such summaries, in any grouping.
@@ -101,14 +134,20 @@ core/meaning.stet defines one sequential pass of a table as you wrote it, and `l
 - A summary reads back unchanged from its bytes or its JSON.
 - A report is final exactly when the length is known and accepted chunks cover all of it.
 - The missing ranges hold exactly the positions that no accepted chunk covers, up to the length, or else up to the furthest chunk. They're in order, and each gap is listed once and whole. If the length is known and you fetch each of them, none is refused, and the report is then final.
-- No index in the package is out of range, and no join overflows.
+- An outlook has just the table's names, and counts exactly the symbols that have arrived.
+- Whatever the missing symbols turn out to be, what the arrived ones add in one pass (with the endings, if they reach the known end) is between the least and the most. The whole stream has a span with at least the certain size of its symbols in the stated range.
+- An outlook depends only on which symbols have arrived and on the length, and a certain size never shrinks as more symbols or the length arrive.
+- When the report is final, the least and the most are both its total, and the certain span is exactly its longest.
+- No index in the package is out of range, and no join or outlook's sum overflows.
 
-The proofs stop at what you supply. Those about one pass take it that each summary was made from the same stream, at the position that you gave, and hasn't been altered since. For joins and reports, they also take it that the stream has at most 2^48 symbols. Past that, joins are only tested. That different tables never share a signature also rests on SHA-256 having no collision.
+The proofs stop at what you supply. Those about one pass take it that each summary was made from the same stream, at the position that you gave, and hasn't been altered since. For joins, reports and outlooks, they also take it that the stream has at most 2^48 symbols. Past that, joins and outlooks are only tested. That different tables never share a signature also rests on SHA-256 having no collision.
 
 ## What's only tested or checked
 - That those definitions say what this page does. Random tables, streams, cuts and orders are compared with a separate plain pass, beside examples that were worked out by hand.
+- That an outlook's bounds and ranges are no wider than this page says, and that the earliest stretch wins a tie. Outlooks on random tables are compared with a separate plain one.
+- An outlook's speed, on 100,000 stretches.
 - The wording of each error.
-- That a summary from an earlier version still reads.
+- That a summary from an earlier version still reads, and serves for an outlook.
 - The demo, on files of up to 100 MB from Python's CSV writer, against its reader on random text, and on files that change as they're read.
 
 Three things are checked at run time. A summary that's read is refused unless it can be joined safely and its spans lie in order within its chunk. Adding an amount to a counter is checked for overflow, though no stream is long enough to cause one. Reading a chunk checks that each block was run from every state in use, which is also proved.
