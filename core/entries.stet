@@ -160,14 +160,12 @@ internal proof fn symbols_reach(machine: Machine, from: Entry, symbols: [u8], sp
   require symbols.size > 0
   claim is_reached(machine, entry_after(machine, from, symbols, span), span)
 
-  path_reaches(machine, Path { symbols }, span)
   prove every path: Path {
     if entry_after(machine, first_entry(machine), path.symbols, span) == from {
       is_reached(machine, entry_after(machine, from, symbols, span), span)
     }
   } by {
     entry_carries_on(machine, first_entry(machine), path.symbols, symbols, span)
-    path_reaches(machine, Path { symbols: path.symbols + symbols }, span)
   }
 }
 
@@ -180,13 +178,6 @@ internal proof fn true_entry_is_entry(machine: Machine, before: [u8], span: Size
     entry_after(machine, first_entry(machine), before, span),
     span,
   )
-
-  if not before.is_empty() { path_reaches(machine, Path { symbols: before }, span) }
-}
-
-proof fn path_reaches(machine: Machine, path: Path, span: Size?) {
-  require path.symbols.size > 0
-  claim is_reached(machine, entry_after(machine, first_entry(machine), path.symbols, span), span)
 }
 
 proof fn entry_carries_on(machine: Machine, from: Entry, left: [u8], right: [u8], span: Size?) {

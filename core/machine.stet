@@ -171,10 +171,6 @@ internal fn Machine.sample_symbols(self, state: Size) -> List<u8> {
   rows = @row_for[state]
   var symbols: List<u8> = [0]
   for code in 1..256 {
-    invariant every earlier in 0..code {
-      any sample in symbols { rows[sample] == rows[earlier] }
-    }
-
     if rows[code] != rows[code - 1] { symbols.push(u8(code)) }
   }
 

@@ -6,7 +6,6 @@ import ./pass
 import ./range { Position, Range }
 import ./readings {
   all_readings_meet, finished_has_readings, has_passes, has_readings, longest_is_read, reading_span,
-  unfinished_has_readings,
 }
 import ./results { Results, named }
 import ./scan { from_every_state }
@@ -105,14 +104,6 @@ internal fn Outlook.of(machine: Machine, stretches: [Stretch], length: Position?
     return sum_up_to_end(machine, stretches)
   }
 
-  prove every stream: List<u8> {
-    every stretch in stretches {
-      if has_passes(stretch, machine, stream) { has_readings(stretch, machine, stream, length) }
-    }
-  } by {
-    unfinished_has_readings(stretch, machine, stream, length)
-  }
-
   sum_up(machine, stretches)
 }
 
@@ -131,7 +122,6 @@ fn sum_up_to_end(machine: Machine, stretches: [Stretch]) -> Outlook {
   finished = last.effects.map(effect => effect.finished(machine, last.range.end))
   ended = stretches[..stretches.size - 1] + [Stretch { range: last.range, effects: finished }]
 
-  prove ranges_of(ended) == ranges_of(stretches)
   prove every stream: List<u8> {
     every index, stretch in stretches {
       if has_passes(stretch, machine, stream) {
@@ -141,8 +131,6 @@ fn sum_up_to_end(machine: Machine, stretches: [Stretch]) -> Outlook {
   } by {
     if index == stretches.size - 1 {
       finished_has_readings(stretch, ended[index], machine, stream)
-    } else {
-      unfinished_has_readings(stretch, machine, stream, last.range.end)
     }
   }
 

@@ -125,10 +125,8 @@ proof fn stretch_is_kept(
     all_readings_meet(later.machine, stream, later.length, outer, span, anywhere(certain))
   }
 
-  stretches_are_what_arrived(earlier)
   stretches_are_what_arrived(later)
   if earlier.length != 0 {
-    prove later.covers(inner.end - 1)
     one_range_holds(later, later.stretch_ranges(), later.length else max_position, inner)
   }
 
@@ -169,7 +167,6 @@ proof fn offer_is_kept(
   } by {
     if not before.is_empty() { symbols_reach(machine, from, before, span) }
     entry = entry_after(machine, from, before, span)
-    prove is_entry(machine, inner.start, entry, span)
     span_survives_growth(machine, stream, inner_length, inner, length, outer, from, span)
     if reading_span(machine, stream, inner_length, inner, entry, span) is some(part) {
       longest_is_no_shorter(span_marks(machine, stream, length, outer, from, span), part)
@@ -187,10 +184,7 @@ proof fn ranges_are_the_same(tally: Tally, ours: [Range], theirs: [Range], end: 
   if ours.last() is some(our) { prove tally.covers(our.end - 1) }
   if theirs.last() is some(their) { prove tally.covers(their.end - 1) }
   if ours.last() is some(our) and theirs.last() is some(their) {
-    prove our.end == their.end
     prove our.start == 0 or not tally.covers(our.start - 1)
-    prove their.start == 0 or not tally.covers(their.start - 1)
-    prove our == their
     ranges_are_the_same(tally, ours[..ours.size - 1], theirs[..theirs.size - 1], our.start)
   }
 }
@@ -204,6 +198,7 @@ proof fn one_range_holds(tally: Tally, ranges: [Range], end: Position, part: Ran
 
   claim any range in ranges { range.start <= part.start and part.end <= range.end }
 
+  // The stretch that has the first symbol can't end early, since a gap follows it.
   prove tally.covers(part.start)
   prove every range in ranges {
     if range.end < end { not tally.covers(range.end) }

@@ -147,6 +147,19 @@ internal fn Pieces.stretches(self) -> List<Stretch> {
     stretches.push(Stretch { range: piece.value.range, effects: piece.value.effects })
   }
 
+  // A summary's own claims give the first of these, and the order of the pieces gives the second.
+  prove every machine: Machine {
+    every index, stretch in stretches {
+      if machine.signature == all[index].value.signature {
+        stretch.fits(machine) and stretch.is_bounded(0)
+      }
+    }
+  }
+
+  prove every later in 0..stretches.size {
+    every earlier in 0..later { stretches[earlier].range.end < stretches[later].range.start }
+  }
+
   stretches
 }
 

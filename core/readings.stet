@@ -130,22 +130,6 @@ internal proof fn range_decides_stretch(
   require has_passes(ours, machine, stream), has_passes(theirs, machine, stream)
   require ours.range == theirs.range
   claim identical(ours, theirs)
-
-  prove every from, effect in ours.effects {
-    effect.counts == theirs.effects[from].counts and effect.tracks == theirs.effects[from].tracks
-  }
-
-  prove ours.effects == theirs.effects
-}
-
-internal proof fn unfinished_has_readings(
-  stretch: Stretch,
-  machine: Machine,
-  stream: [u8],
-  length: Position?,
-) {
-  require has_passes(stretch, machine, stream), length != stretch.range.end
-  claim has_readings(stretch, machine, stream, length)
 }
 
 internal proof fn finished_has_readings(

@@ -56,10 +56,6 @@ internal proof fn span_survives(
     } else {
       open_span_lasts(before + marks, after, part)
     }
-
-    if close_around(before + marks + after, part) {
-      closed_span_stays(before + marks + after, closing(may_discard, end), part)
-    }
   }
 }
 

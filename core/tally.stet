@@ -214,7 +214,6 @@ pub fn Tally.outlook(self) -> Outlook {
 
   stretches = @pieces.stretches()
 
-  prove every stretch in stretches { @covers(stretch.range.end - 1) }
   proof sizes_add_up(self, ranges_of(stretches), max_position)
   prove every stream: List<u8> {
     every counter: Size {

@@ -69,8 +69,6 @@ internal proof fn sizes_add_up(tally: Tally, ranges: [Range], end: Position) {
     sizes_add_up(tally, ranges[..ranges.size - 1], last.start)
     run_arrives(tally, last.start, last.end, true)
     run_arrives(tally, last.end, end, false)
-  } else {
-    run_arrives(tally, 0, end, false)
   }
 }
 
@@ -103,11 +101,7 @@ internal proof fn true_sum_is_added(tally: Tally, stream: [u8], ranges: [Range],
   if ranges.last() is some(last) {
     length_is_ignored(machine, stream, tally.length, ranges[..ranges.size - 1], counter)
     if tally.length == last.end {
-      prove stream[..last.start] + stream[last.start..last.end] == stream
       state_carries_on(machine, machine.start, stream[..last.start], stream[last.start..last.end])
-      prove stream.is_empty() or last.has(stream.size - 1)
-    } else {
-      prove tally.length is none or not tally.covers(stream.size - 1)
     }
   }
 }
@@ -137,7 +131,6 @@ proof fn ranges_add_up(tally: Tally, stream: [u8], ranges: [Range], end: Positio
     ranges_add_up(tally, stream, ranges[..ranges.size - 1], last.start, counter)
     run_adds(tally, stream, last.start, last.end, true, counter)
     run_adds(tally, stream, last.end, end, false, counter)
-    prove stream[..last.start] + stream[last.start..last.end] == stream[..last.end]
     count_carries_on(
       tally.machine,
       tally.machine.start,
@@ -145,8 +138,6 @@ proof fn ranges_add_up(tally: Tally, stream: [u8], ranges: [Range], end: Positio
       stream[last.start..last.end],
       counter,
     )
-  } else {
-    run_adds(tally, stream, 0, end, false, counter)
   }
 }
 

@@ -38,7 +38,6 @@ internal proof fn offer_is_true(
   claim has_span(machine, stream, span, certain)
 
   whole = Range { start: 0, end: stream.size }
-  prove stream[0..stream.size] == stream
   true_entry_is_entry(machine, stream[0..range.start], span)
   span_survives_growth(
     machine,
