@@ -81,7 +81,8 @@ pub fn fetch_what_is_missing(take tally: Tally, stream: List<u8>) -> Report {
   proved require tally.length == stream.size and tally.describes(stream)
   claim succeeds
   claim if succeeds {
-    result is :final(results) and results.are_final((old tally).machine, stream)
+    result is :final(results)
+      and results.are_final_from((old tally).machine, (old tally).origin, stream)
   }
 
   missing = tally.missing()

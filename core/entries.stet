@@ -1,4 +1,5 @@
-// Finds the ways in which a stretch could be entered, whatever came before it.
+// Finds the ways in which a stretch could be entered, whatever came before it. A stream's `origin`
+// is the state that it starts in.
 
 import ./machine { Machine, SpanEdge }
 import ./pass { state_after }
@@ -10,19 +11,27 @@ internal data Entry { state: Size, is_open: Bool }
 internal type Entries { at_start: [Entry; 1], after_gap: List<Entry> }
 
 // Whether a stretch that begins here has a reading from this entry.
-internal spec fn is_entry(machine: Machine, start: Position, entry: Entry, span: Size?) -> Bool {
+internal spec fn is_entry(
+  machine: Machine,
+  origin: Size,
+  start: Position,
+  entry: Entry,
+  span: Size?,
+) -> Bool {
+  require origin < machine.states.size
   claim if result { entry.state < machine.states.size }
 
-  if start == 0 { entry == first_entry(machine) } else { is_reached(machine, entry, span) }
+  if start == 0 { entry == first_entry(origin) } else { is_reached(machine, origin, entry, span) }
 }
 
 // Any number of symbols, even more than a List could hold.
 spec data Path { symbols: List<u8> }
 
-internal spec fn is_reached(machine: Machine, entry: Entry, span: Size?) -> Bool {
+internal spec fn is_reached(machine: Machine, origin: Size, entry: Entry, span: Size?) -> Bool {
+  require origin < machine.states.size
+
   any path: Path {
-    path.symbols.size > 0
-      and entry_after(machine, first_entry(machine), path.symbols, span) == entry
+    path.symbols.size > 0 and entry_after(machine, first_entry(origin), path.symbols, span) == entry
   }
 }
 
@@ -34,10 +43,12 @@ internal spec fn entry_after(machine: Machine, from: Entry, symbols: [u8], span:
   entry_after(machine, from, symbols[..symbols.size - 1], span).after(machine, last, span)
 }
 
-internal spec fn Entries.are_exact(self, machine: Machine, span: Size?) -> Bool {
+internal spec fn Entries.are_exact(self, machine: Machine, origin: Size, span: Size?) -> Bool {
+  require origin < machine.states.size
+
   every start: Position {
     are_states_of(@at(start), machine.states.size) and every entry: Entry {
-      @at(start).has(entry) == is_entry(machine, start, entry, span)
+      @at(start).has(entry) == is_entry(machine, origin, start, entry, span)
     }
   }
 }
@@ -47,10 +58,11 @@ internal spec fn are_states_of(entries: [Entry], states: Int) -> Bool {
 }
 
 // If no span is named, none is ever open, so each state is listed once.
-internal fn Entries.new(machine: Machine, span: Size?) -> Entries {
-  claim result.are_exact(machine, span)
+internal fn Entries.new(machine: Machine, origin: Size, span: Size?) -> Entries {
+  proved require origin < machine.states.size
+  claim result.are_exact(machine, origin, span)
 
-  Entries { at_start: [first_entry(machine)], after_gap: entries_after_gap(machine, span) }
+  Entries { at_start: [first_entry(origin)], after_gap: entries_after_gap(machine, origin, span) }
 }
 
 // The entries of a stretch that begins here. It has a reading for each.
@@ -58,20 +70,19 @@ internal fn Entries.at(self, start: Position) -> [Entry] {
   if start == 0 { @at_start } else { @after_gap }
 }
 
-internal fn first_entry(machine: Machine) -> Entry {
-  Entry { state: machine.start, is_open: false }
-}
+internal fn first_entry(origin: Size) -> Entry { Entry { state: origin, is_open: false } }
 
-// Wherever one or more symbols can lead from the start.
-fn entries_after_gap(machine: Machine, span: Size?) -> List<Entry> {
+// Wherever one or more symbols can lead from the origin.
+fn entries_after_gap(machine: Machine, origin: Size, span: Size?) -> List<Entry> {
+  proved require origin < machine.states.size
   claim are_states_of(result, machine.states.size)
-  claim every entry in result { is_reached(machine, entry, span) }
+  claim every entry in result { is_reached(machine, origin, entry, span) }
   claim every path: Path {
     if path.symbols.size > 0 {
-      result.has(entry_after(machine, first_entry(machine), path.symbols, span))
+      result.has(entry_after(machine, first_entry(origin), path.symbols, span))
     }
   } by {
-    paths_stay_within(machine, result, path.symbols, span)
+    paths_stay_within(machine, origin, result, path.symbols, span)
   }
 
   var unseen = Set<Entry>(), found = List<Entry>()
@@ -81,17 +92,17 @@ fn entries_after_gap(machine: Machine, span: Size?) -> List<Entry> {
     unseen.extend([Entry { state, is_open: false }, Entry { state, is_open: true }])
   }
 
-  // A gap is never empty, so the start is only found if something leads back to it.
-  var pending: List<Entry> = [first_entry(machine)]
+  // A gap is never empty, so the origin is only found if something leads back to it.
+  var pending: List<Entry> = [first_entry(origin)]
   while pending.pop() is some(entry) {
     invariant every each: Entry {
       (unseen.has(each) or found.has(each)) == (each.state < machine.states.size)
     }
 
-    invariant every each in found { is_reached(machine, each, span) }
-    invariant every each in pending { each == first_entry(machine) or found.has(each) }
+    invariant every each in found { is_reached(machine, origin, each, span) }
+    invariant every each in pending { each == first_entry(origin) or found.has(each) }
     invariant every each: Entry {
-      if each == first_entry(machine) or found.has(each) {
+      if each == first_entry(origin) or found.has(each) {
         pending.has(each) or leads_into(machine, each, found, span)
       }
     }
@@ -105,7 +116,7 @@ fn entries_after_gap(machine: Machine, span: Size?) -> List<Entry> {
         (unseen.has(each) or found.has(each)) == (each.state < machine.states.size)
       }
 
-      invariant every each in found { is_reached(machine, each, span) }
+      invariant every each in found { is_reached(machine, origin, each, span) }
       invariant every each in found_before { found.has(each) }
       invariant every each in pending_before { pending.has(each) }
       invariant every each in found { found_before.has(each) or pending.has(each) }
@@ -113,7 +124,7 @@ fn entries_after_gap(machine: Machine, span: Size?) -> List<Entry> {
       invariant every each in symbols[..done] { found.has(entry.after(machine, each, span)) }
 
       next = entry.after(machine, symbol, span)
-      proof symbols_reach(machine, entry, [symbol], span)
+      proof symbols_reach(machine, origin, entry, [symbol], span)
       if unseen.swap_remove(next) {
         found.push(next)
         pending.push(next)
@@ -123,7 +134,7 @@ fn entries_after_gap(machine: Machine, span: Size?) -> List<Entry> {
     prove leads_into(machine, entry, found, span)
   }
 
-  prove found.has(first_entry(machine).after(machine, 0, span))
+  prove found.has(first_entry(origin).after(machine, 0, span))
   found
 }
 
@@ -144,38 +155,52 @@ spec fn leads_into(machine: Machine, from: Entry, entries: [Entry], span: Size?)
     and every symbol: u8 { entries.has(from.after(machine, symbol, span)) }
 }
 
-proof fn paths_stay_within(machine: Machine, entries: [Entry], symbols: [u8], span: Size?) {
-  require leads_into(machine, first_entry(machine), entries, span)
+proof fn paths_stay_within(
+  machine: Machine,
+  origin: Size,
+  entries: [Entry],
+  symbols: [u8],
+  span: Size?,
+) {
+  require leads_into(machine, first_entry(origin), entries, span)
   require every entry in entries { leads_into(machine, entry, entries, span) }
-  claim symbols.is_empty() or entries.has(entry_after(machine, first_entry(machine), symbols, span))
+  claim symbols.is_empty() or entries.has(entry_after(machine, first_entry(origin), symbols, span))
 
   if not symbols.is_empty() {
-    paths_stay_within(machine, entries, symbols[..symbols.size - 1], span)
+    paths_stay_within(machine, origin, entries, symbols[..symbols.size - 1], span)
   }
 }
 
 // One or more symbols lead from any entry to one that can follow a gap.
-internal proof fn symbols_reach(machine: Machine, from: Entry, symbols: [u8], span: Size?) {
-  require from == first_entry(machine) or is_reached(machine, from, span)
+internal proof fn symbols_reach(
+  machine: Machine,
+  origin: Size,
+  from: Entry,
+  symbols: [u8],
+  span: Size?,
+) {
+  require origin < machine.states.size
+  require from == first_entry(origin) or is_reached(machine, origin, from, span)
   require symbols.size > 0
-  claim is_reached(machine, entry_after(machine, from, symbols, span), span)
+  claim is_reached(machine, origin, entry_after(machine, from, symbols, span), span)
 
   prove every path: Path {
-    if entry_after(machine, first_entry(machine), path.symbols, span) == from {
-      is_reached(machine, entry_after(machine, from, symbols, span), span)
+    if entry_after(machine, first_entry(origin), path.symbols, span) == from {
+      is_reached(machine, origin, entry_after(machine, from, symbols, span), span)
     }
   } by {
-    entry_carries_on(machine, first_entry(machine), path.symbols, symbols, span)
+    entry_carries_on(machine, first_entry(origin), path.symbols, symbols, span)
   }
 }
 
 // So whatever comes before a stretch, one of its readings is the true one.
-internal proof fn true_entry_is_entry(machine: Machine, before: [u8], span: Size?) {
-  require before.size <= max_position
+internal proof fn true_entry_is_entry(machine: Machine, origin: Size, before: [u8], span: Size?) {
+  require origin < machine.states.size, before.size <= max_position
   claim is_entry(
     machine,
+    origin,
     before.size,
-    entry_after(machine, first_entry(machine), before, span),
+    entry_after(machine, first_entry(origin), before, span),
     span,
   )
 }

@@ -2,9 +2,9 @@ import ../tests/samples
 import ./tables { Action, Row, Table }
 
 // An entry with the span open is written with a "(" after its state.
-fn entries(source: Table, span: Size?) -> List<Text> {
+fn entries(source: Table, span: Size?, origin: Size? = none) -> List<Text> {
   machine = Machine(source)
-  entries_after_gap(machine, span)
+  entries_after_gap(machine, origin else machine.start, span)
     .map(entry => machine.states[entry.state] + if entry.is_open { "(" } else { "" })
     .sorted()
 }
@@ -27,6 +27,16 @@ test "the start is only entered if something leads back to it" {
 
 test "a state that nothing leads to is left out" {
   expect entries(with_rows([row("b", "a", [:open("x")]), row("a", "a")]), 0) == ["a"]
+}
+
+test "only what the stream's own origin leads to is entered" {
+  source = with_rows([row("a", "b"), row("b", "b"), row("c", "d"), row("d", "d")])
+  expect entries(source, none) == ["b"]
+  expect entries(source, none, origin: 2) == ["d"]
+}
+
+test "no span is open at the origin, even if the table's start only leads there with one" {
+  expect entries(samples.words(), 0, origin: 1) == ["gap", "word", "word("]
 }
 
 test "each kind of span is followed by itself" {

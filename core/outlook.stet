@@ -39,18 +39,21 @@ pub spec fn Outlook.is_exactly(self, results: Results) -> Bool {
 internal spec fn Outlook.sums_up(
   self,
   machine: Machine,
+  origin: Size,
   stream: [u8],
   length: Position?,
   ranges: [Range],
 ) -> Bool {
+  require origin < machine.states.size
+
   (every counter, name in machine.counters {
     @totals.get(name) is some(bounds)
-      and bounds.least <= true_sum(machine, stream, length, ranges, counter) <= bounds.most
+      and bounds.least <= true_sum(machine, origin, stream, length, ranges, counter) <= bounds.most
       and (bounds.least == bounds.most or any range in ranges { range.start > 0 })
   })
     and every span, name in machine.spans {
       @longest.get(name) is some(longest)
-        and is_best(longest, machine, stream, length, ranges, span)
+        and is_best(longest, machine, origin, stream, length, ranges, span)
     }
 }
 
@@ -58,28 +61,36 @@ internal spec fn Outlook.sums_up(
 internal spec fn is_best(
   best: CertainSpan?,
   machine: Machine,
+  origin: Size,
   stream: [u8],
   length: Position?,
   ranges: [Range],
   span: Size,
 ) -> Bool {
+  require origin < machine.states.size
+
   (if best is some(certain) {
     any range in ranges {
-      all_readings_meet(machine, stream, length, range, span, certain)
+      all_readings_meet(machine, origin, stream, length, range, span, certain)
         and (certain.size == certain.within.size() or range.start > 0)
     }
   })
     and every range in ranges {
       every other: CertainSpan {
-        if all_readings_meet(machine, stream, length, range, span, other) {
+        if all_readings_meet(machine, origin, stream, length, range, span, other) {
           best is some(certain) and certain.size >= other.size
         }
       }
     }
 }
 
-internal fn Outlook.of(machine: Machine, stretches: [Stretch], length: Position?) -> Outlook {
-  proved require are_stretches(stretches, machine, 0)
+internal fn Outlook.of(
+  machine: Machine,
+  origin: Size,
+  stretches: [Stretch],
+  length: Position?,
+) -> Outlook {
+  proved require origin < machine.states.size, are_stretches(stretches, machine, 0)
   proved require every stretch in stretches {
     stretch.range.start < stretch.range.end <= (length else stretch.range.end)
   }
@@ -90,31 +101,34 @@ internal fn Outlook.of(machine: Machine, stretches: [Stretch], length: Position?
   claim result.arrived == ranges_of(stretches).sum(range => range.end - range.start)
   claim every stream: List<u8> {
     if every stretch in stretches { has_passes(stretch, machine, stream) } {
-      result.sums_up(machine, stream, length, ranges)
+      result.sums_up(machine, origin, stream, length, ranges)
     }
   }
 
   // An empty stream still has an ending to run, so it counts as one stretch.
   if length == 0 {
     empty = from_every_state(machine, 0, [])
-    return sum_up_to_end(machine, [Stretch { range: Range { start: 0, end: 0 }, effects: empty }])
+    return sum_up_to_end(machine, origin, [
+      Stretch { range: Range { start: 0, end: 0 }, effects: empty },
+    ])
   }
 
   if stretches.last() is some(last) and length == last.range.end {
-    return sum_up_to_end(machine, stretches)
+    return sum_up_to_end(machine, origin, stretches)
   }
 
-  sum_up(machine, stretches)
+  sum_up(machine, origin, stretches)
 }
 
 // The last stretch reaches the stream's end, so each of its readings finishes as a stream does.
-fn sum_up_to_end(machine: Machine, stretches: [Stretch]) -> Outlook {
-  proved require stretches.size > 0, are_stretches(stretches, machine, 0)
+fn sum_up_to_end(machine: Machine, origin: Size, stretches: [Stretch]) -> Outlook {
+  proved require origin < machine.states.size, are_stretches(stretches, machine, 0)
+  proved require stretches.size > 0
   claim result.totals.keys() == machine.counters and result.longest.keys() == machine.spans
   claim result.arrived == ranges_of(stretches).sum(range => range.end - range.start)
   claim every stream: List<u8> {
     if every stretch in stretches { has_passes(stretch, machine, stream) } {
-      result.sums_up(machine, stream, end_of(stretches), ranges_of(stretches))
+      result.sums_up(machine, origin, stream, end_of(stretches), ranges_of(stretches))
     }
   }
 
@@ -134,27 +148,27 @@ fn sum_up_to_end(machine: Machine, stretches: [Stretch]) -> Outlook {
     }
   }
 
-  sum_up(machine, ended)
+  sum_up(machine, origin, ended)
 }
 
-fn sum_up(machine: Machine, stretches: [Stretch]) -> Outlook {
-  proved require are_stretches(stretches, machine, 1)
+fn sum_up(machine: Machine, origin: Size, stretches: [Stretch]) -> Outlook {
+  proved require origin < machine.states.size, are_stretches(stretches, machine, 1)
   claim result.totals.keys() == machine.counters and result.longest.keys() == machine.spans
   claim result.arrived == ranges_of(stretches).sum(range => range.end - range.start)
   claim every stream: List<u8> {
     every length: Position? {
       if every stretch in stretches { has_readings(stretch, machine, stream, length) } {
-        result.sums_up(machine, stream, length, ranges_of(stretches))
+        result.sums_up(machine, origin, stream, length, ranges_of(stretches))
       }
     }
   }
 
-  states = Entries(machine, none)
+  states = Entries(machine, origin, none)
   totals = List.filled_by(
     machine.counters.size,
-    counter => sum_bounds(machine, stretches, states, counter),
+    counter => sum_bounds(machine, origin, stretches, states, counter),
   )
-  longest = List.filled_by(machine.spans.size, span => best_offer(machine, stretches, span))
+  longest = List.filled_by(machine.spans.size, span => best_offer(machine, origin, stretches, span))
   var arrived: Position = 0
   for done, stretch in stretches {
     invariant arrived <= end_of(stretches[..done])
@@ -170,15 +184,21 @@ fn sum_up(machine: Machine, stretches: [Stretch]) -> Outlook {
   }
 }
 
-fn sum_bounds(machine: Machine, stretches: [Stretch], entries: Entries, counter: Size) -> Bounds {
-  proved require are_stretches(stretches, machine, 1), entries.are_exact(machine, none)
-  proved require counter < machine.counters.size
+fn sum_bounds(
+  machine: Machine,
+  origin: Size,
+  stretches: [Stretch],
+  entries: Entries,
+  counter: Size,
+) -> Bounds {
+  proved require origin < machine.states.size, are_stretches(stretches, machine, 1)
+  proved require entries.are_exact(machine, origin, none), counter < machine.counters.size
   claim result.least == result.most or any range in ranges_of(stretches) { range.start > 0 }
   claim every stream: List<u8> {
     every length: Position? {
       if every stretch in stretches { has_readings(stretch, machine, stream, length) } {
         result.least
-          <= true_sum(machine, stream, length, ranges_of(stretches), counter)
+          <= true_sum(machine, origin, stream, length, ranges_of(stretches), counter)
           <= result.most
       }
     }
@@ -194,7 +214,7 @@ fn sum_bounds(machine: Machine, stretches: [Stretch], entries: Entries, counter:
       every length: Position? {
         if every each in stretches { has_readings(each, machine, stream, length) } {
           sum.least
-            <= true_sum(machine, stream, length, ranges_of(stretches)[..done], counter)
+            <= true_sum(machine, origin, stream, length, ranges_of(stretches)[..done], counter)
             <= sum.most
         }
       }
@@ -203,11 +223,11 @@ fn sum_bounds(machine: Machine, stretches: [Stretch], entries: Entries, counter:
     prove every stream: List<u8> {
       if stretch.range.start <= stream.size {
         any entry in entries.at(stretch.range.start) {
-          entry.state == pass.state_after(machine, machine.start, stream[..stretch.range.start])
+          entry.state == pass.state_after(machine, origin, stream[..stretch.range.start])
         }
       }
     } by {
-      true_entry_is_entry(machine, stream[..stretch.range.start], none)
+      true_entry_is_entry(machine, origin, stream[..stretch.range.start], none)
     }
 
     bounds = stretch.bounds(entries.at(stretch.range.start), counter)
@@ -218,25 +238,26 @@ fn sum_bounds(machine: Machine, stretches: [Stretch], entries: Entries, counter:
 }
 
 // The earliest stretch wins a tie.
-fn best_offer(machine: Machine, stretches: [Stretch], span: Size) -> CertainSpan? {
-  proved require are_stretches(stretches, machine, 1), span < machine.spans.size
+fn best_offer(machine: Machine, origin: Size, stretches: [Stretch], span: Size) -> CertainSpan? {
+  proved require origin < machine.states.size, are_stretches(stretches, machine, 1)
+  proved require span < machine.spans.size
 
   claim every stream: List<u8> {
     every length: Position? {
       if every stretch in stretches { has_readings(stretch, machine, stream, length) } {
-        is_best(result, machine, stream, length, ranges_of(stretches), span)
+        is_best(result, machine, origin, stream, length, ranges_of(stretches), span)
       }
     }
   }
 
-  entries = Entries(machine, span)
+  entries = Entries(machine, origin, span)
   may_discard = machine.may_discard(span)
   var best: CertainSpan? = none
   for done, stretch in stretches {
     invariant every stream: List<u8> {
       every length: Position? {
         if every each in stretches { has_readings(each, machine, stream, length) } {
-          is_best(best, machine, stream, length, ranges_of(stretches)[..done], span)
+          is_best(best, machine, origin, stream, length, ranges_of(stretches)[..done], span)
         }
       }
     }
@@ -246,7 +267,7 @@ fn best_offer(machine: Machine, stretches: [Stretch], span: Size) -> CertainSpan
     prove every stream: List<u8> {
       every length: Position? {
         if has_readings(stretch, machine, stream, length) {
-          is_best(offer, machine, stream, length, [stretch.range], span)
+          is_best(offer, machine, origin, stream, length, [stretch.range], span)
         }
       }
     } by {

@@ -19,8 +19,8 @@ pub proof fn final_outlook_is_exact(tally: Tally, stream: List<u8>) {
   if tally.report() is :final(results) { whole_is_exact(tally, stream, results) }
 }
 
-// An outlook depends only on which symbols have arrived and on the length, and never on how they
-// were cut, ordered or grouped.
+// An outlook depends only on the starting state, the length and which symbols have arrived, and
+// never on how they were cut, ordered or grouped.
 pub proof fn outlook_ignores_cuts(ours: Tally, theirs: Tally, stream: List<u8>) {
   require ours.describes(stream), theirs.describes(stream)
   require has_grown(ours, theirs), has_grown(theirs, ours)
@@ -49,10 +49,11 @@ pub proof fn certain_size_never_shrinks(earlier: Tally, later: Tally, stream: Li
     }
   } by {
     if earlier.outlook().longest.get(name) is some(some(before)) {
+      (machine, origin) = (earlier.machine, earlier.origin)
       prove every inner in earlier.stretch_ranges() {
-        if all_readings_meet(earlier.machine, stream, earlier.length, inner, span, before) {
+        if all_readings_meet(machine, origin, stream, earlier.length, inner, span, before) {
           any outer in later.stretch_ranges() {
-            all_readings_meet(later.machine, stream, later.length, outer, span, anywhere(before))
+            all_readings_meet(machine, origin, stream, later.length, outer, span, anywhere(before))
           }
         }
       } by {
@@ -62,9 +63,11 @@ pub proof fn certain_size_never_shrinks(earlier: Tally, later: Tally, stream: Li
   }
 }
 
-// Whether the later tally has all that the earlier one does, including any length.
+// Whether the later tally starts as the earlier one does, and has all that it has, including any
+// length.
 pub spec fn has_grown(earlier: Tally, later: Tally) -> Bool {
   earlier.machine == later.machine
+    and earlier.origin == later.origin
     and (earlier.length is none or earlier.length == later.length)
     and every at: Position {
       if earlier.covers(at) { later.covers(at) }
@@ -77,10 +80,11 @@ proof fn whole_is_exact(tally: Tally, stream: List<u8>, results: Results) {
     if at < stream.size { tally.covers(at) }
   }
 
-  require results.are_final(tally.machine, stream), spans_lie_within(results, stream.size)
+  require results.are_final_from(tally.machine, tally.origin, stream)
+  require spans_lie_within(results, stream.size)
   claim tally.outlook().is_exactly(results)
 
-  machine = tally.machine
+  (machine, origin) = (tally.machine, tally.origin)
   whole = Range { start: 0, end: stream.size }
   stretches_are_what_arrived(tally)
   if not stream.is_empty() {
@@ -92,17 +96,17 @@ proof fn whole_is_exact(tally: Tally, stream: List<u8>, results: Results) {
 
   prove every counter, name in machine.counters {
     results.totals.get(name) is some(total)
-      and total == true_sum(machine, stream, stream.size, [whole], counter)
+      and total == true_sum(machine, origin, stream, stream.size, [whole], counter)
   }
 
   prove every span, name in machine.spans {
     results.longest.get(name) is some(longest)
-      and longest == reading_span(machine, stream, stream.size, whole, first_entry(machine), span)
+      and longest == reading_span(machine, stream, stream.size, whole, first_entry(origin), span)
   }
 
   prove every span, name in machine.spans {
     if results.longest.get(name) is some(some(within)) {
-      all_readings_meet(machine, stream, stream.size, whole, span, CertainSpan {
+      all_readings_meet(machine, origin, stream, stream.size, whole, span, CertainSpan {
         size: within.size(),
         within,
       })
@@ -118,11 +122,14 @@ proof fn stretch_is_kept(
   span: Size,
   certain: CertainSpan,
 ) {
+  spec (machine, origin) = (earlier.machine, earlier.origin)
+
   require has_grown(earlier, later), earlier.stretch_ranges().has(inner)
   require every outer in later.stretch_ranges() { outer.end <= stream.size }
-  require all_readings_meet(earlier.machine, stream, earlier.length, inner, span, certain)
+  require all_readings_meet(machine, origin, stream, earlier.length, inner, span, certain)
+
   claim any outer in later.stretch_ranges() {
-    all_readings_meet(later.machine, stream, later.length, outer, span, anywhere(certain))
+    all_readings_meet(machine, origin, stream, later.length, outer, span, anywhere(certain))
   }
 
   stretches_are_what_arrived(later)
@@ -132,10 +139,12 @@ proof fn stretch_is_kept(
 
   prove every outer in later.stretch_ranges() {
     if outer.start <= inner.start and inner.end <= outer.end {
-      all_readings_meet(later.machine, stream, later.length, outer, span, anywhere(certain))
+      all_readings_meet(machine, origin, stream, later.length, outer, span, anywhere(certain))
     }
   } by {
-    offer_is_kept(later.machine, stream, earlier.length, inner, later.length, outer, span, certain)
+    offer_is_kept(
+      machine, origin, stream, earlier.length, inner, later.length, outer, span, certain,
+    )
   }
 }
 
@@ -145,6 +154,7 @@ spec fn anywhere(certain: CertainSpan) -> CertainSpan {
 
 proof fn offer_is_kept(
   machine: Machine,
+  origin: Size,
   stream: [u8],
   inner_length: Position?,
   inner: Range,
@@ -153,19 +163,20 @@ proof fn offer_is_kept(
   span: Size,
   certain: CertainSpan,
 ) {
+  require origin < machine.states.size
   require outer.start <= inner.start <= inner.end <= outer.end <= stream.size
   require inner_length != inner.end or (length == inner.end and outer.end == inner.end)
-  require all_readings_meet(machine, stream, inner_length, inner, span, certain)
-  claim all_readings_meet(machine, stream, length, outer, span, anywhere(certain))
+  require all_readings_meet(machine, origin, stream, inner_length, inner, span, certain)
+  claim all_readings_meet(machine, origin, stream, length, outer, span, anywhere(certain))
 
   before = stream[outer.start..inner.start]
   prove every from: Entry {
-    if is_entry(machine, outer.start, from, span) {
+    if is_entry(machine, origin, outer.start, from, span) {
       reading_span(machine, stream, length, outer, from, span) is some(longest)
         and anywhere(certain).is_met_by(longest)
     }
   } by {
-    if not before.is_empty() { symbols_reach(machine, from, before, span) }
+    if not before.is_empty() { symbols_reach(machine, origin, from, before, span) }
     entry = entry_after(machine, from, before, span)
     span_survives_growth(machine, stream, inner_length, inner, length, outer, from, span)
     if reading_span(machine, stream, inner_length, inner, entry, span) is some(part) {

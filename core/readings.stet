@@ -77,14 +77,17 @@ internal spec fn reading_span(
 // Whether each reading's longest span has at least this size, and lies within this range.
 internal spec fn all_readings_meet(
   machine: Machine,
+  origin: Size,
   stream: [u8],
   length: Position?,
   range: Range,
   span: Size,
   certain: CertainSpan,
 ) -> Bool {
+  require origin < machine.states.size
+
   range.start <= range.end <= stream.size and every entry: Entry {
-    if is_entry(machine, range.start, entry, span) {
+    if is_entry(machine, origin, range.start, entry, span) {
       reading_span(machine, stream, length, range, entry, span) is some(longest)
         and certain.is_met_by(longest)
     }

@@ -15,8 +15,9 @@ pub data Results {
 }
 
 // Whether these are the results of one pass over the first symbols of a stream.
-pub spec fn Results.are_so_far(self, machine: Machine, symbols: [u8]) -> Bool {
-  from = machine.start
+pub spec fn Results.are_so_far_from(self, machine: Machine, from: Size, symbols: [u8]) -> Bool {
+  require from < machine.states.size
+
   symbols.size <= max_position
     and @state == machine.states[state_after(machine, from, symbols)]
     and @totals.keys() == machine.counters
@@ -32,8 +33,10 @@ pub spec fn Results.are_so_far(self, machine: Machine, symbols: [u8]) -> Bool {
 
 // Whether these are the results of one pass over a whole stream, followed by its last state's
 // ending, and then by closing every span.
-pub spec fn Results.are_final(self, machine: Machine, stream: [u8]) -> Bool {
-  (from, end) = (machine.start, stream.size)
+pub spec fn Results.are_final_from(self, machine: Machine, from: Size, stream: [u8]) -> Bool {
+  require from < machine.states.size
+
+  end = stream.size
   state = state_after(machine, from, stream)
   ending = machine.endings[state]
   end <= max_position
@@ -51,13 +54,24 @@ pub spec fn Results.are_final(self, machine: Machine, stream: [u8]) -> Bool {
     }
 }
 
+// The same two, for a stream that starts in the table's own start.
+
+pub spec fn Results.are_so_far(self, machine: Machine, symbols: [u8]) -> Bool {
+  @are_so_far_from(machine, machine.start, symbols)
+}
+
+pub spec fn Results.are_final(self, machine: Machine, stream: [u8]) -> Bool {
+  @are_final_from(machine, machine.start, stream)
+}
+
 pub spec fn spans_lie_within(results: Results, end: Int) -> Bool {
   every _, longest in results.longest {
     if longest is some(span) { span.start <= span.end <= end }
   }
 }
 
-internal fn Results.of(machine: Machine, effect: Effect) -> Results {
+internal fn Results.of(machine: Machine, origin: Size, effect: Effect) -> Results {
+  proved require origin < machine.states.size
   require effect.state < machine.states.size
   require effect.counts.size == machine.counters.size, effect.tracks.size == machine.spans.size
   claim every end: Position {
@@ -65,12 +79,14 @@ internal fn Results.of(machine: Machine, effect: Effect) -> Results {
   }
 
   claim every symbols: List<u8> {
-    if effect.is_pass(machine, machine.start, 0, symbols) { result.are_so_far(machine, symbols) }
+    if effect.is_pass(machine, origin, 0, symbols) {
+      result.are_so_far_from(machine, origin, symbols)
+    }
   } by {
     prove every span, track in effect.tracks {
-      track.longest() == longest_span(marks_in(machine, machine.start, 0, symbols, span))
+      track.longest() == longest_span(marks_in(machine, origin, 0, symbols, span))
     } by {
-      track_finds_longest(marks_in(machine, machine.start, 0, symbols, span))
+      track_finds_longest(marks_in(machine, origin, 0, symbols, span))
     }
   }
 
@@ -82,31 +98,37 @@ internal fn Results.of(machine: Machine, effect: Effect) -> Results {
 }
 
 // The results of a stream that has had this effect, and ends at `end`.
-internal fn Results.at_end(machine: Machine, effect: Effect, end: Position) -> Results {
+internal fn Results.at_end(
+  machine: Machine,
+  origin: Size,
+  effect: Effect,
+  end: Position,
+) -> Results {
+  proved require origin < machine.states.size
   require effect.state < machine.states.size
   require effect.counts.size == machine.counters.size, effect.tracks.size == machine.spans.size
   proved require every track in effect.tracks { track.lies_within(0, end) }
   claim spans_lie_within(result, end)
   claim every stream: List<u8> {
-    if stream.size == end and effect.is_pass(machine, machine.start, 0, stream) {
-      result.are_final(machine, stream)
+    if stream.size == end and effect.is_pass(machine, origin, 0, stream) {
+      result.are_final_from(machine, origin, stream)
     }
   } by {
     prove every span, name in machine.spans {
-      marks = marks_in(machine, machine.start, 0, stream, span)
+      marks = marks_in(machine, origin, 0, stream, span)
         + marked(machine.endings[effect.state].edges, end, end, span)
       result.longest.get(name) is some(longest)
         and longest == longest_span(marks + [Mark { edge: :close, at: end }])
     } by {
       closing_finds_longest(
-        marks_in(machine, machine.start, 0, stream, span),
+        marks_in(machine, origin, 0, stream, span),
         marked(machine.endings[effect.state].edges, end, end, span),
         Mark { edge: :close, at: end },
       )
     }
   }
 
-  Results.of(machine, effect.finished(machine, end))
+  Results.of(machine, origin, effect.finished(machine, end))
 }
 
 proof fn closing_finds_longest(marks: [Mark], ending: [Mark], close: Mark) {

@@ -17,10 +17,13 @@ import ./true_counts {
 
 pub type Tally {
   pub readonly machine: Machine,
+  // The state that the stream starts in, as an index into the machine's states.
+  pub readonly origin: Size,
   // The number of symbols in the whole stream, once that's known.
   pub readonly length: Position?,
   pieces: Pieces,
 }
+  claim @origin < @machine.states.size
   claim @pieces.signature == @machine.signature
   claim if @length is some(length) {
     every at: Position {
@@ -53,11 +56,11 @@ pub spec fn Tally.could_be(self, stream: [u8]) -> Bool {
 
 // If the stream's length isn't known yet, leave it out and call `set_length` later.
 pub fn Tally.new(machine: Machine, length: Position? = none) -> Tally {
-  claim result.machine == machine and result.length == length
+  claim result.machine == machine and result.origin == machine.start and result.length == length
   claim every at: Position { not result.covers(at) }
   claim every stream: List<u8> { result.describes(stream) }
 
-  Tally { machine, length, pieces: Pieces(machine.signature) }
+  Tally { machine, origin: machine.start, length, pieces: Pieces(machine.signature) }
 }
 
 // Adds a summary, and joins it to any neighbors that have arrived. An empty one changes nothing,
@@ -83,7 +86,7 @@ pub fn Tally.add(edit self, summary: Summary) fails Refusal {
   }
 
   claim if fails or chunk.is_empty() { identical(self, old self) }
-  claim @machine == old @machine and @length == old @length
+  claim @machine == old @machine and @origin == old @origin and @length == old @length
   claim if succeeds {
     every at: Position { @covers(at) == ((old self).covers(at) or chunk.has(at)) }
   }
@@ -111,7 +114,7 @@ pub fn Tally.set_length(edit self, length: Position) fails Refusal {
     }
   }
 
-  claim identical(@pieces, old @pieces) and @machine == old @machine
+  claim identical(@pieces, old @pieces) and @machine == old @machine and @origin == old @origin
   claim @length == if succeeds { some(length) } else { old @length }
 
   if @length is some(known) and known != length { fail :other_length(known) }
@@ -147,14 +150,14 @@ pub fn Tally.report(self) -> Report {
   // Whatever order the chunks came in, the results are those of one sequential pass.
   claim every stream: List<u8> {
     if @describes(stream) and @length == stream.size and result is :final(results) {
-      results.are_final(@machine, stream)
+      results.are_final_from(@machine, @origin, stream)
     }
   }
 
   claim every stream: List<u8> {
     if @describes(stream) and result is :partial(partial) {
       partial.counted <= stream.size
-        and partial.so_far.are_so_far(@machine, stream[..partial.counted])
+        and partial.so_far.are_so_far_from(@machine, @origin, stream[..partial.counted])
     }
   }
 
@@ -165,12 +168,15 @@ pub fn Tally.report(self) -> Report {
   }
 
   (counted, effect) = match @pieces.prefix() {
-    some(prefix) => (prefix.range.end, prefix.effects[@machine.start])
-    none => (0, Effect.of(@machine, @machine.start, 0, []))
+    some(prefix) => (prefix.range.end, prefix.effects[@origin])
+    none => (0, Effect.of(@machine, @origin, 0, []))
   }
 
-  if @length == counted { return :final(Results.at_end(@machine, effect, counted)) }
-  :partial(Partial { counted, so_far: Results.of(@machine, effect), missing: @missing() })
+  if @length == counted {
+    return :final(Results.at_end(@machine, @origin, effect, counted))
+  }
+
+  :partial(Partial { counted, so_far: Results.of(@machine, @origin, effect), missing: @missing() })
 }
 
 // What's certain from all that has arrived, including the chunks after a gap.
@@ -192,24 +198,26 @@ pub fn Tally.outlook(self) -> Outlook {
   claim every stream: List<u8> {
     every span, name in @machine.spans {
       if @could_be(stream) and result.longest.get(name) is some(some(certain)) {
-        has_span(@machine, stream, span, certain)
+        has_span(@machine, @origin, stream, span, certain)
       }
     }
   } by {
     if result.longest.get(name) is some(some(certain)) {
       prove every range: Range {
-        if all_readings_meet(@machine, stream, @length, range, span, certain) {
-          has_span(@machine, stream, span, certain)
+        if all_readings_meet(@machine, @origin, stream, @length, range, span, certain) {
+          has_span(@machine, @origin, stream, span, certain)
         }
       } by {
-        offer_is_true(@machine, stream, @length, range, span, certain)
+        offer_is_true(@machine, @origin, stream, @length, range, span, certain)
       }
     }
   }
 
   // The laws in outlook_laws.stet rest on this.
   claim every stream: List<u8> {
-    if @describes(stream) { result.sums_up(@machine, stream, @length, @stretch_ranges()) }
+    if @describes(stream) {
+      result.sums_up(@machine, @origin, stream, @length, @stretch_ranges())
+    }
   }
 
   stretches = @pieces.stretches()
@@ -218,7 +226,7 @@ pub fn Tally.outlook(self) -> Outlook {
   prove every stream: List<u8> {
     every counter: Size {
       if @could_be(stream) {
-        true_sum(@machine, stream, @length, @stretch_ranges(), counter)
+        true_sum(@machine, @origin, stream, @length, @stretch_ranges(), counter)
           == added_by_arrived(self, stream, counter)
       }
     }
@@ -226,7 +234,7 @@ pub fn Tally.outlook(self) -> Outlook {
     true_sum_is_added(self, stream, @stretch_ranges(), counter)
   }
 
-  Outlook.of(@machine, stretches, @length)
+  Outlook.of(@machine, @origin, stretches, @length)
 }
 
 internal proof fn stretches_are_what_arrived(tally: Tally) {
@@ -237,7 +245,7 @@ internal proof fn stretches_are_what_arrived(tally: Tally) {
 }
 
 internal proof fn stretches_decide_outlook(ours: Tally, theirs: Tally, stream: List<u8>) {
-  require ours.machine == theirs.machine, ours.length == theirs.length
+  require ours.machine == theirs.machine, ours.origin == theirs.origin, ours.length == theirs.length
   require ours.describes(stream), theirs.describes(stream)
   require ours.stretch_ranges() == theirs.stretch_ranges()
   claim ours.outlook() == theirs.outlook()

@@ -18,7 +18,7 @@ pub spec fn added_by_arrived(tally: Tally, stream: [u8], counter: Size) -> Int {
   require stream.size <= max_position
 
   machine = tally.machine
-  ending = machine.endings[state_after(machine, machine.start, stream)]
+  ending = machine.endings[state_after(machine, tally.origin, stream)]
   is_finished = tally.length == stream.size and (stream.is_empty() or tally.covers(stream.size - 1))
   added_before(tally, stream, stream.size, counter)
     + if is_finished { added(ending.adds, counter) } else { 0 }
@@ -28,7 +28,7 @@ spec fn added_before(tally: Tally, stream: [u8], end: Position, counter: Size) -
   require end <= stream.size
 
   if end == 0 { return 0 }
-  changes = last_changes(tally.machine, tally.machine.start, stream[..end])
+  changes = last_changes(tally.machine, tally.origin, stream[..end])
   added_before(tally, stream, end - 1, counter)
     + if tally.covers(end - 1) { added(changes.adds, counter) } else { 0 }
 }
@@ -36,15 +36,18 @@ spec fn added_before(tally: Tally, stream: [u8], end: Position, counter: Size) -
 // What these ranges add, when each is read from the state that the stream really has there.
 internal spec fn true_sum(
   machine: Machine,
+  origin: Size,
   stream: [u8],
   length: Position?,
   ranges: [Range],
   counter: Size,
 ) -> Int {
+  require origin < machine.states.size
+
   last = ranges.last() else return 0
   if not (last.start <= last.end <= stream.size) { return 0 }
-  from = state_after(machine, machine.start, stream[..last.start])
-  true_sum(machine, stream, length, ranges[..ranges.size - 1], counter)
+  from = state_after(machine, origin, stream[..last.start])
+  true_sum(machine, origin, stream, length, ranges[..ranges.size - 1], counter)
     + reading_count(machine, stream, length, last, from, counter)
 }
 
@@ -93,39 +96,48 @@ internal proof fn true_sum_is_added(tally: Tally, stream: [u8], ranges: [Range],
     every each in ranges { each.start < each.end }
   }
 
-  claim true_sum(tally.machine, stream, tally.length, ranges, counter)
+  claim true_sum(tally.machine, tally.origin, stream, tally.length, ranges, counter)
     == added_by_arrived(tally, stream, counter)
 
   machine = tally.machine
   ranges_add_up(tally, stream, ranges, stream.size, counter)
   if ranges.last() is some(last) {
-    length_is_ignored(machine, stream, tally.length, ranges[..ranges.size - 1], counter)
+    length_is_ignored(
+      machine,
+      tally.origin,
+      stream,
+      tally.length,
+      ranges[..ranges.size - 1],
+      counter,
+    )
     if tally.length == last.end {
-      state_carries_on(machine, machine.start, stream[..last.start], stream[last.start..last.end])
+      state_carries_on(machine, tally.origin, stream[..last.start], stream[last.start..last.end])
     }
   }
 }
 
 proof fn length_is_ignored(
   machine: Machine,
+  origin: Size,
   stream: [u8],
   length: Position?,
   ranges: [Range],
   counter: Size,
 ) {
+  require origin < machine.states.size
   require every each in ranges { length != each.end }
-  claim true_sum(machine, stream, length, ranges, counter)
-    == true_sum(machine, stream, none, ranges, counter)
+  claim true_sum(machine, origin, stream, length, ranges, counter)
+    == true_sum(machine, origin, stream, none, ranges, counter)
 
   if not ranges.is_empty() {
-    length_is_ignored(machine, stream, length, ranges[..ranges.size - 1], counter)
+    length_is_ignored(machine, origin, stream, length, ranges[..ranges.size - 1], counter)
   }
 }
 
 proof fn ranges_add_up(tally: Tally, stream: [u8], ranges: [Range], end: Position, counter: Size) {
   require end <= stream.size, are_arrived(tally, ranges, end)
   claim added_before(tally, stream, end, counter)
-    == true_sum(tally.machine, stream, none, ranges, counter)
+    == true_sum(tally.machine, tally.origin, stream, none, ranges, counter)
 
   if ranges.last() is some(last) {
     ranges_add_up(tally, stream, ranges[..ranges.size - 1], last.start, counter)
@@ -133,7 +145,7 @@ proof fn ranges_add_up(tally: Tally, stream: [u8], ranges: [Range], end: Positio
     run_adds(tally, stream, last.end, end, false, counter)
     count_carries_on(
       tally.machine,
-      tally.machine.start,
+      tally.origin,
       stream[..last.start],
       stream[last.start..last.end],
       counter,
@@ -155,8 +167,8 @@ proof fn run_adds(
   }
 
   spec machine = tally.machine
-  spec amount = count_in(machine, machine.start, stream[..end], counter)
-    - count_in(machine, machine.start, stream[..start], counter)
+  spec amount = count_in(machine, tally.origin, stream[..end], counter)
+    - count_in(machine, tally.origin, stream[..start], counter)
 
   claim added_before(tally, stream, end, counter)
     == added_before(tally, stream, start, counter) + if has_arrived { amount } else { 0 }

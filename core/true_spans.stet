@@ -14,12 +14,18 @@ import ./spans { Mark }
 import ./stretch { CertainSpan }
 
 // Whether one pass over the whole stream has a span with this many of its symbols in this range.
-pub spec fn has_span(machine: Machine, stream: [u8], span: Size, certain: CertainSpan) -> Bool {
-  require stream.size <= max_position
+pub spec fn has_span(
+  machine: Machine,
+  origin: Size,
+  stream: [u8],
+  span: Size,
+  certain: CertainSpan,
+) -> Bool {
+  require origin < machine.states.size, stream.size <= max_position
 
   end = stream.size
-  ending = machine.endings[state_after(machine, machine.start, stream)]
-  marks = marks_in(machine, machine.start, 0, stream, span) + marked(ending.edges, end, end, span)
+  ending = machine.endings[state_after(machine, origin, stream)]
+  marks = marks_in(machine, origin, 0, stream, span) + marked(ending.edges, end, end, span)
   any part: Range {
     certain.is_met_by(part) and close_around(marks + [Mark { edge: :close, at: end }], part)
   }
@@ -27,18 +33,21 @@ pub spec fn has_span(machine: Machine, stream: [u8], span: Size, certain: Certai
 
 internal proof fn offer_is_true(
   machine: Machine,
+  origin: Size,
   stream: [u8],
   length: Position?,
   range: Range,
   span: Size,
   certain: CertainSpan,
 ) {
-  require stream.size <= max_position, length is none or length == stream.size
-  require all_readings_meet(machine, stream, length, range, span, certain)
-  claim has_span(machine, stream, span, certain)
+  require origin < machine.states.size,
+    stream.size <= max_position,
+    length is none or length == stream.size
+  require all_readings_meet(machine, origin, stream, length, range, span, certain)
+  claim has_span(machine, origin, stream, span, certain)
 
   whole = Range { start: 0, end: stream.size }
-  true_entry_is_entry(machine, stream[0..range.start], span)
+  true_entry_is_entry(machine, origin, stream[0..range.start], span)
   span_survives_growth(
     machine,
     stream,
@@ -46,7 +55,7 @@ internal proof fn offer_is_true(
     range,
     stream.size,
     whole,
-    first_entry(machine),
+    first_entry(origin),
     span,
   )
 }
