@@ -3,7 +3,7 @@
 import json { Json }
 
 pub data Table is Json {
-  // The state before the stream's first symbol.
+  // The state before the stream's first symbol, unless its tally names another.
   start: Text,
   // The names that actions may use. Listing them lets a misspelled one be refused.
   counters: List<Text> = [],

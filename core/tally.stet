@@ -11,6 +11,7 @@ import ./refusal { Refusal }
 import ./results { Results, spans_lie_within }
 import ./stretch { ranges_of }
 import ./summary { Summary }
+import ./tables { TableError }
 import ./true_counts {
   added_by_arrived, are_arrived, arrived_before, sizes_add_up, true_sum, true_sum_is_added,
 }
@@ -54,13 +55,31 @@ pub spec fn Tally.could_be(self, stream: [u8]) -> Bool {
   @describes(stream) and (@length is none or @length == stream.size)
 }
 
-// If the stream's length isn't known yet, leave it out and call `set_length` later.
+// Starts a stream in the table's start. If its length isn't known yet, leave that out and call
+// `set_length` later.
 pub fn Tally.new(machine: Machine, length: Position? = none) -> Tally {
   claim result.machine == machine and result.origin == machine.start and result.length == length
   claim every at: Position { not result.covers(at) }
   claim every stream: List<u8> { result.describes(stream) }
 
   Tally { machine, origin: machine.start, length, pieces: Pieces(machine.signature) }
+}
+
+// Starts a stream in one of the table's states, such as the one in which another stream ended.
+// Every counter is at 0 there, and no span is open.
+pub fn Tally.starting_in(machine: Machine, state: Str, length: Position? = none) -> Tally
+    fails TableError {
+  claim succeeds == any name in machine.states { name == state }
+  claim if fails fault { fault is :unknown_state(name) and name == state }
+  claim if succeeds { result.machine == machine and result.length == length }
+  claim if succeeds { machine.states[result.origin] == state }
+  claim if succeeds {
+    (every at: Position { not result.covers(at) })
+      and every stream: List<u8> { result.describes(stream) }
+  }
+
+  origin = machine.states.find_where(name => name == state) else fail :unknown_state(state)
+  Tally { machine, origin, length, pieces: Pieces(machine.signature) }
 }
 
 // Adds a summary, and joins it to any neighbors that have arrived. An empty one changes nothing,

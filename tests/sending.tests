@@ -43,6 +43,16 @@ test "what an earlier version sent serves for an outlook" {
   expect outlook.longest["word"] == CertainSpan { size: 5, within: Range { start: 104, end: 109 } }
 }
 
+test "what an earlier version sent serves a tally that names its starting state" {
+  machine = Machine(samples.words())
+  var tally = Tally.starting_in(machine, "word", 111)
+  tally.add(json.decode<Summary>(sample_json))
+  tally.add(Summary.of(machine, 0, "a".repeat(100)))
+  expect tally.report() is :final(results)
+    and results.totals["words"] == 2
+    and results.longest["word"] == Range { start: 104, end: 109 }
+}
+
 // No test could read this many symbols, so the summary of a few is stretched.
 test "an outlook takes in a chunk that reaches the last position there is" {
   end = Int.max_value()

@@ -1,0 +1,117 @@
+// Tallies that name the state that their stream starts in, worked out by hand.
+
+import chunkcount { Machine, Range, Results, Row, Summary, Table, Tally }
+import ./pictures { add_picture, balance, described, quotes }
+import ./samples { outages }
+
+fn tally_from(state: Str?, source: Table, picture: Str) -> Tally {
+  var tally = match state {
+    some(name) => Tally.starting_in(Machine(source), name, picture.size)
+    none => Tally(Machine(source), picture.size)
+  }
+
+  add_picture(edit tally, picture)
+  tally
+}
+
+fn final_results(tally: Tally) -> Results {
+  :final(results) = tally.report() else panic("nothing is missing")
+  results
+}
+
+test "an outage that runs past midnight is left to the day that it began" {
+  yesterday = final_results(tally_from(none, outages(), "..xx"))
+  expect yesterday.totals["outages"] == 1 and yesterday.state == "down"
+
+  today = final_results(tally_from(yesterday.state, outages(), "xx.x"))
+  expect today.totals["outages"] == 1 and today.state == "down"
+  expect today.longest["outage"] == Range { start: 3, end: 4 }
+}
+
+test "the same summaries serve a tally with any starting state" {
+  machine = Machine(outages())
+  chunks = [Summary.of(machine, 0, "x"), Summary.of(machine, 1, "x.x")]
+  var down = Tally.starting_in(machine, "down", 4)
+  var up = each(Tally.starting_in(machine, "up", 4), Tally(machine, 4))
+  for chunk in chunks {
+    down.add(chunk)
+    up.add(chunk)
+  }
+
+  expect final_results(down).totals["outages"] == 1
+  expect final_results(up).totals["outages"] == 2
+  expect final_results(up).longest["outage"] == Range { start: 0, end: 2 }
+}
+
+test "a partial report and an outlook both start in the named state" {
+  tally = tally_from("down", outages(), "xxx.xx.???")
+  :partial(partial) = tally.report() else panic("7..10 is missing")
+  expect partial.counted == 7 and "{partial.missing}" == "[7..10]"
+  expect partial.so_far.totals["outages"] == 1
+  expect partial.so_far.longest["outage"] == Range { start: 4, end: 6 }
+  expect described(tally.outlook()) == "7 arrived, outages 1 to 1, outage 2 within 4..6"
+}
+
+test "a report that has counted nothing gives the named state" {
+  tally = tally_from("down", outages(), each("????", "?.x."))
+  :partial(partial) = tally.report() else panic("the first symbol is missing")
+  expect partial.counted == 0 and partial.so_far.state == "down"
+  expect partial.so_far.totals["outages"] == 0 and partial.so_far.longest["outage"] is none
+}
+
+test "no span is open at the start, so the first quote mark closes none" {
+  results = final_results(tally_from("in", quotes(), "aqaqaaq"))
+  expect results.totals["quotes"] == 2 and results.totals["unclosed"] == 0
+  expect results.longest["quote"] == Range { start: 3, end: 7 } and results.state == "out"
+}
+
+test "an empty stream runs the named state's ending" {
+  tally = tally_from("in", quotes(), "")
+  results = final_results(tally)
+  expect results.totals["quotes"] == 0 and results.totals["unclosed"] == 1
+  expect results.longest["quote"] is none and results.state == "in"
+  expect described(tally.outlook()) == "0 arrived, quotes 0 to 0, unclosed 1 to 1, no quote"
+}
+
+test "what only the table's start adds isn't added from another state" {
+  named = final_results(tally_from("off", balance(), "aata"))
+  expect named.totals["n"] == 0 and named.state == "on"
+
+  unnamed = final_results(tally_from(none, balance(), "aata"))
+  expect unnamed.totals["n"] == 101 and unnamed.state == "off"
+}
+
+test "any other name is refused, with an error that gives it" {
+  machine = Machine(outages())
+  state = each("Down", "", "down ", "outage")
+  expect Tally.starting_in(machine, state) fails :unknown_state(name) and name == state
+  expect Tally.starting_in(machine, "Down", 4) fails error
+    and "{error}" == `the state "Down" has no rows`
+}
+
+test "the state can be named before the length is known" {
+  var tally = Tally.starting_in(Machine(outages()), "down")
+  add_picture(edit tally, "xx.x")
+  expect tally.report() is :partial(partial) and partial.so_far.totals["outages"] == 1
+  tally.set_length(4)
+  expect tally.report() == tally_from("down", outages(), "xx.x").report()
+}
+
+test "a tally's machine doesn't carry the named state into another tally" {
+  yesterday = Tally.starting_in(Machine(outages()), "down")
+  expect Tally(yesterday.machine).report() is :partial(partial) and partial.so_far.state == "up"
+}
+
+test "a run after a gap isn't a certain span if it may have begun before the stream" {
+  expect described(tally_from("down", outages(), "?xx?").outlook())
+    == "2 arrived, outages 0 to 1, no outage"
+  expect described(tally_from("up", outages(), "?xx?").outlook())
+    == "2 arrived, outages 0 to 1, outage 2 within 1..3"
+}
+
+test "after a gap, an outlook allows for just what the named state can lead to" {
+  var source = balance()
+  source.rows.push(Row { from: "apart", on: :other, to: "apart", actions: [:add("n", 7)] })
+  expect described(tally_from("apart", source, "?aa").outlook()) == "2 arrived, n 14 to 14"
+  expect described(tally_from("off", source, "?aa").outlook()) == "2 arrived, n -2 to 4"
+}
