@@ -64,6 +64,14 @@ fn any_chunks(edit rng: Rng, machine: Machine, stream: [u8], start: Int = 0) -> 
   )
 }
 
+// A tally whose stream starts where this table's plain pass does. Either it names no state, or its
+// machine's table has any start, and it names the one that this table has.
+fn each_tally(edit rng: Rng, source: Table, length: Size? = none) -> Tally {
+  if each(true, false) { return Tally(Machine(source), length) }
+  start = source.rows[rng.below(source.rows.size)].from
+  Tally.starting_in(Machine(Table { ..source, start }), source.start, length)
+}
+
 fn expected_report(source: Table, stream: [u8], has_arrived: [Bool]) -> Report {
   counted = has_arrived.find(false) else return :final(one_pass(source, stream, is_whole: true))
   var missing = List<Range>(), start = 0
@@ -83,7 +91,8 @@ test "joining neighbors in any grouping gives the results of one pass" (seed: u6
   var rng = random.new(seed)
   source = any_table(edit rng)
   stream = any_stream(edit rng)
-  machine = Machine(source)
+  var tally = each_tally(edit rng, source, stream.size)
+  machine = tally.machine
   var parts = any_chunks(edit rng, machine, stream)
   while parts.size > 1 {
     at = rng.below(parts.size - 1)
@@ -92,7 +101,6 @@ test "joining neighbors in any grouping gives the results of one pass" (seed: u6
   }
 
   expect parts[0] == Summary.of(machine, 0, stream)
-  var tally = Tally(machine, stream.size)
   tally.add(parts[0])
   expect tally.report() == :final(one_pass(source, stream, is_whole: true))
 }
@@ -111,12 +119,12 @@ test "every report is right as the chunks of two readers arrive in any order" (s
   var rng = random.new(seed)
   source = any_table(edit rng)
   stream = any_stream(edit rng)
-  machine = Machine(source)
-  var chunks = any_chunks(edit rng, machine, stream)
-  chunks.append(any_chunks(edit rng, machine, stream))
+  var tally = each_tally(edit rng, source, stream.size)
+  var chunks = any_chunks(edit rng, tally.machine, stream)
+  chunks.append(any_chunks(edit rng, tally.machine, stream))
   rng.shuffle(edit chunks)
 
-  var tally = Tally(machine, stream.size), has_arrived = List.filled(stream.size, false)
+  var has_arrived = List.filled(stream.size, false)
   for chunk in chunks {
     Range { start, end } = chunk.range
     if has_arrived[start..end].has(true) {
@@ -128,6 +136,40 @@ test "every report is right as the chunks of two readers arrive in any order" (s
 
     expect tally.report() == expected_report(source, stream, has_arrived)
   }
+}
+
+test "naming the table's own start gives the same answers as naming none" (seed: u64) {
+  var rng = random.new(seed)
+  source = any_outlook_table(edit rng)
+  stream = any_stream(edit rng)
+  machine = Machine(source)
+  length: Size? = each(some(stream.size), none)
+  var named = Tally.starting_in(machine, source.start, length), unnamed = Tally(machine, length)
+  var chunks = any_chunks(edit rng, machine, stream)
+  rng.shuffle(edit chunks)
+  for chunk in chunks {
+    named.add(chunk)
+    unnamed.add(chunk)
+    expect named.report() == unnamed.report() and named.outlook() == unnamed.outlook()
+  }
+}
+
+test "with no endings, days that carry their state on add up to one long pass" (seed: u64) {
+  var rng = random.new(seed)
+  source = Table { ..any_table(edit rng), endings: [] }
+  machine = Machine(source)
+  days = List.filled_by(1 + rng.below(4), _ => any_stream(edit rng))
+  var state = source.start, totals = Map.of(source.counters, name => (name, i128(0)))
+  for day in days {
+    var tally = Tally.starting_in(machine, state, day.size)
+    for chunk in any_chunks(edit rng, machine, day) { tally.add(chunk) }
+    :final(results) = tally.report() else panic("nothing is missing")
+    for name, total in results.totals { totals[name] += total }
+    state = results.state
+  }
+
+  whole = one_pass(source, days.flat_map(day => copy day), is_whole: true)
+  expect totals == whole.totals and state == whole.state
 }
 
 test "any rows run as they're written, unless one can never match" (sets: List<Symbols>) {
@@ -164,7 +206,7 @@ fn any_outlook_table(edit rng: Rng) -> Table {
 // Calls `check` on an empty tally, and again as each chunk and the length arrive, in any order.
 fn watch_arrivals<E>(edit rng: Rng, source: Table, stream: [u8], check: fn(Tally, [Bool]) fails E)
     fails E | Refusal | TableError {
-  var tally = Tally(Machine(source)), has_arrived = List.filled(stream.size, false)
+  var tally = each_tally(edit rng, source), has_arrived = List.filled(stream.size, false)
   var arrivals: List<Summary?> = any_chunks(edit rng, tally.machine, stream).map(each => some(each))
   arrivals.push(none)
   rng.shuffle(edit arrivals)
