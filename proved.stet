@@ -4,19 +4,21 @@ must only panic explicitly
 
 import ./chunkcount { Machine, Position, Range, Report, Summary, Table, Tally }
 import ./core/agreement
-import ./core/meaning { are_final_results, are_results_so_far }
+import ./core/meaning { are_final_results, are_results_so_far, with_start }
 import ./core/results { spans_lie_within }
 import ./core/validity { is_valid }
 
 // Goes from a table as its user wrote it to a report. Whichever chunks arrive, in any order, the
-// results are what that table finds in one pass.
-pub fn count_by_table(source: Table, stream: List<u8>, chunks: [Range]) -> Report {
+// results are what that table finds in one pass, from the named state or else from its own start.
+pub fn count_by_table(source: Table, state: Text?, stream: List<u8>, chunks: [Range]) -> Report {
+  spec started = if state is some(name) { with_start(source, name) } else { source }
+
   require every chunk in chunks { chunk.start <= chunk.end <= stream.size }
-  claim succeeds == is_valid(source)
-  claim if succeeds and result is :final(results) { are_final_results(results, source, stream) }
+  claim succeeds == (is_valid(source) and any row in source.rows { row.from == started.start })
+  claim if succeeds and result is :final(results) { are_final_results(results, started, stream) }
   claim if succeeds and result is :partial(partial) {
     partial.counted <= stream.size
-      and are_results_so_far(partial.so_far, source, stream[..partial.counted])
+      and are_results_so_far(partial.so_far, started, stream[..partial.counted])
   }
 
   // Any span that's reported can be cut out of the stream.
@@ -28,28 +30,49 @@ pub fn count_by_table(source: Table, stream: List<u8>, chunks: [Range]) -> Repor
   }
 
   machine = Machine(source)
-  report = count_in_chunks(machine, stream, chunks)
+  tally = match state {
+    some(name) => Tally.starting_in(machine, name, stream.size)
+    none => Tally(machine, stream.size)
+  }
+
+  spec origin = tally.origin
+  report = count_in_chunks(tally, stream, chunks)
 
   proof if report is :final(results) {
-    agreement.final_results_agree(results, machine, source, stream)
+    agreement.final_results_agree(results, machine, origin, source, stream)
   }
 
   proof if report is :partial(partial) {
-    agreement.results_so_far_agree(partial.so_far, machine, source, stream[..partial.counted])
+    agreement.results_so_far_agree(
+      partial.so_far,
+      machine,
+      origin,
+      source,
+      stream[..partial.counted],
+    )
   }
 
   report
 }
 
-// Offers a tally any chunks of a stream, in any order, and carries on past those that it refuses.
-// If the report is then final, the chunks covered the stream, and its results are those of one
-// pass.
-pub fn count_in_chunks(machine: Machine, stream: List<u8>, chunks: [Range]) -> Report {
+// Offers a new tally any chunks of a stream, in any order, and carries on past those that it
+// refuses. If the report is then final, the chunks covered the stream, and its results are those of
+// one pass.
+pub fn count_in_chunks(take tally: Tally, stream: List<u8>, chunks: [Range]) -> Report {
+  spec machine = old tally.machine
+  spec origin = old tally.origin
+
+  proved require tally.length == stream.size and tally.describes(stream)
+  proved require every at: Position { not tally.covers(at) }
   require every chunk in chunks { chunk.start <= chunk.end <= stream.size }
   claim succeeds
-  claim if succeeds and result is :final(results) { results.are_final(machine, stream) }
+  claim if succeeds and result is :final(results) {
+    results.are_final_from(machine, origin, stream)
+  }
+
   claim if succeeds and result is :partial(partial) {
-    partial.counted <= stream.size and partial.so_far.are_so_far(machine, stream[..partial.counted])
+    partial.counted <= stream.size
+      and partial.so_far.are_so_far_from(machine, origin, stream[..partial.counted])
   }
 
   claim if succeeds and result is :final(_) {
@@ -60,20 +83,29 @@ pub fn count_in_chunks(machine: Machine, stream: List<u8>, chunks: [Range]) -> R
     }
   }
 
-  var tally = Tally(machine, stream.size)
   for chunk in chunks {
-    invariant tally.machine == machine and tally.length == stream.size and tally.describes(stream)
+    invariant tally.machine == machine and tally.origin == origin
+    invariant tally.length == stream.size and tally.describes(stream)
     invariant every at: Position {
       if tally.covers(at) {
         any each in chunks { each.has(at) }
       }
     }
 
-    summary = Summary.of(machine, chunk.start, stream[chunk.start..chunk.end])
+    summary = Summary.of(tally.machine, chunk.start, stream[chunk.start..chunk.end])
     tally.add(summary) catch _ { continue }
   }
 
   tally.report()
+}
+
+// Naming the table's own start makes the very same tally as naming none, so no answer can differ.
+pub fn start_both_ways(source: Table, length: Position?) -> (Tally, Tally) {
+  claim succeeds == is_valid(source)
+  claim if succeeds { identical(result.0, result.1) }
+
+  machine = Machine(source)
+  (Tally.starting_in(machine, source.start, length), Tally(machine, length))
 }
 
 // A caller who fetches each missing range has none of them refused, and then has the whole answer.

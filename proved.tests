@@ -6,12 +6,23 @@ const stream: List<u8> = copy "one three a".bytes
 
 test "a table's chunks give a partial report, and then a final one" {
   var chunks: List<Range> = [Range { start: 0, end: 6 }, Range { start: 5, end: 11 }]
-  expect count_by_table(samples.words(), stream, chunks) is :partial(partial)
+  expect count_by_table(samples.words(), none, stream, chunks) is :partial(partial)
     and partial.counted == 6
 
   chunks.push(Range { start: 6, end: 11 })
-  expect count_by_table(samples.words(), stream, chunks) is :final(results)
+  expect count_by_table(samples.words(), none, stream, chunks) is :final(results)
     and results.longest["word"] == Range { start: 4, end: 9 }
+}
+
+test "a table's chunks are counted from the state that's named" {
+  chunks = [Range { start: 6, end: 11 }, Range { start: 0, end: 6 }]
+  expect count_by_table(samples.words(), "word", stream, chunks) is :final(results)
+    and results.totals["words"] == 2
+}
+
+test "a table's own start can be named" {
+  (named, unnamed) = start_both_ways(samples.words(), 0)
+  expect named.report() == unnamed.report()
 }
 
 test "fetching the gaps on both sides of a chunk finishes a tally" {

@@ -28,7 +28,7 @@ pub type Machine {
 }
   claim @signature.states == @states.size
   claim @signature.counters == @counters.size and @signature.spans == @spans.size
-  claim are_distinct(@counters) and are_distinct(@spans)
+  claim are_distinct(@states) and are_distinct(@counters) and are_distinct(@spans)
   // Every state has a step for every symbol, which leads to another of the states.
   claim @start < @states.size and @row_for.size == @states.size and @endings.size == @states.size
   claim every rows in @row_for {
@@ -116,6 +116,10 @@ pub fn Machine.new(source: Table) -> Machine fails TableError {
   claim succeeds == is_valid(source)
   claim if fails fault { has_fault(source, fault) }
   claim if succeeds { result.follows(source) }
+  claim if succeeds {
+    (every name in result.states { has_state(source.rows, name) })
+      and every row in source.rows { result.states.has(row.from) }
+  }
 
   // All of the table is hashed, just as it's written. A summary keeps its counts by position, so
   // even the order of the names matters.

@@ -66,6 +66,9 @@ internal spec fn marks_after(actions: [Action], span: Str, at: Position) -> [Mar
   }
 }
 
+// A stream that starts in another state is read as if the table had that start.
+pub spec fn with_start(source: Table, state: Text) -> Table { Table { ..source, start: state } }
+
 // One sequential pass, from the table's start.
 
 // The row that the last of these symbols takes. A table that's accepted always has one.
