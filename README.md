@@ -74,14 +74,39 @@ When the stream ends, the table's `endings` for its last state run, such as `End
 | `Summary.of(machine, start, symbols)` | Summarizes the chunk that begins at `start`. |
 | `summary.join(other)` | Joins two neighbors. It refuses an overlap, a gap, or another table's summary. |
 | `Tally(machine, length)` | Starts gathering one stream. If the length isn't known yet, leave it out, and call `tally.set_length(length)` when it is. |
+| `Tally.starting_in(machine, state, length)` | The same, for a stream that starts in this state and not in the table's start. The length can be left out here too. |
 | `tally.add(summary)` | Adds a summary, and joins it to its neighbors. It refuses an overlap (even a repeat), a chunk past the end, or another table's summary. |
 | `tally.missing()` | Lists the ranges that haven't arrived. Without a length, those are just the gaps before the furthest chunk. |
 | `tally.report()` | Returns `:final(results)` if the length is known and nothing is missing. Otherwise it returns `:partial`, with what's `missing` and the results `so_far` for the `counted` symbols before the first gap. Those leave out a span that's still open. |
 | `tally.outlook()` | Says what's certain from all that has arrived, including the chunks after a gap. Ask at any time, since it changes nothing. |
 
-A refusal is a failure of type `Refusal`. An empty chunk is accepted anywhere, and changes nothing.
+A refused chunk or length is a failure of type `Refusal`. A starting state that the table doesn't have fails with `TableError.unknown_state(name)`. An empty chunk is accepted anywhere, and changes nothing.
 
 To send a summary to another program that has the same table, use `bytes.encode` or `json.encode`. Reading one checks that it can be joined safely and that its spans lie within its chunk, but not that its numbers are true, so use a channel and workers that you trust. Nor can a tally tell that a chunk came from a different stream.
+
+## Starting where yesterday ended
+With a tally for each day, an outage that runs past midnight would be counted on both. So start each day in the state that the last day's final report gives. With the machine above:
+
+```stet
+var state: Text = "up"
+for day in ["..xx", "xx.x"] {
+  summary = Summary.of(machine, 0, day)  // A worker can do this before yesterday is done.
+  var tally = Tally.starting_in(machine, state, length: day.size)
+  tally.add(summary)
+  :final(results) = tally.report() else panic("the whole day was added")
+  Console.print("{results.totals["outages"]} began, and the day ended {results.state}")
+  state = results.state
+}
+```
+
+That prints:
+
+    1 began, and the day ended down
+    1 began, and the day ended down
+
+Workers aren't told the state, since a summary serves a tally that starts in any of them. Reports and outlooks both use it, and it can't be changed later. Take it from a final report, since a partial one gives the state at its first gap.
+
+**Only the state is carried over.** Each day starts at position 0, with every counter at 0 and no span open, and its endings run as usual. So the outage that crosses midnight is 2..4 on the first day and isn't a span on the second, whose longest is 3..4. Neither report gives its whole size.
 
 ## Outlooks
 A report stops at the first gap, and some chunks never come. An outlook uses all that has arrived. With the machine above, and two of twelve checks lost:
@@ -106,7 +131,7 @@ That prints the following, since the run at 5 may have begun in the gap:
 
 **The least and the most don't bound the final total.** They bound what the symbols that have arrived add. Missing symbols add nothing to them, and may turn out to add any amount, even a negative one.
 
-A *stretch* is a whole unbroken range that has arrived. The one at position 0 has one *reading*, from the start state. Any other has a reading from each state that one or more symbols can lead to from the start, with a span open or shut as such symbols can leave it there. If the length is known and a stretch reaches it, its readings finish as a stream does. A length of 0 counts as one empty stretch.
+A *stretch* is a whole unbroken range that has arrived. The one at position 0 has one *reading*, from the tally's starting state with no span open. Any other has a reading from each state that one or more symbols can lead to from there, with a span open or shut as such symbols can leave it. If the length is known and a stretch reaches it, its readings finish as a stream does. A length of 0 counts as one empty stretch.
 - **`totals`** has each counter's `least` and `most`: the least and the most that each stretch's readings add, summed exactly over the stretches.
 - **`longest`** has each span's `size` and the range that it's `within`, or none. If every reading of a stretch has a span, the stretch offers the smallest size among their longest spans, within the smallest range that holds those. The largest offer wins, and the earliest wins a tie.
 - A span that's open at a stretch's start is measured from there. One that's still open at the end of an unfinished reading counts as far as it has gone, unless some row or ending discards that name. So the real span may be longer, and reach outside the range.
@@ -123,9 +148,11 @@ Starting states share their work once they lead to the same state, so most machi
 ## What's proved
 core/meaning.stet defines one sequential pass of a table as you wrote it, and `longest_span` in core/spans.stet says which span wins. proved.stet ties the calls together, from a table to its report, and core/outlook_laws.stet compares outlooks. For every table and stream, and for calls that return:
 - A table is accepted unless it has an unknown or repeated name, a state with no row for some symbol, a row that can never match, or a step that adds more than an Int holds (core/validity.stet). A `TableError` gives a fault that the table really has, with the right name or row in it.
-- Its machine starts in the table's start state, takes the first row that matches, and does just what that row's actions and the last state's endings say.
+- Its machine takes the first row that matches, and does just what that row's actions and the last state's endings say.
 - A chunk's summary says what one pass does from each state, and so does any join of such summaries, in any grouping.
-- A tally of them reports that pass's totals, longest spans and last state, under just the table's names, whatever order they came in. A partial report does so for the symbols before the first gap.
+- A tally starts in the state that you name, or else in the table's start, and that never changes. A name is refused exactly when the table has no such state, and the error holds that name.
+- Naming the table's own start makes the very same tally as naming none.
+- A tally of such summaries reports the totals, longest spans and last state of one pass from its starting state, under just the table's names, whatever order they came in. A partial report does so for the symbols before the first gap.
 - A reported span never runs backward, or past the symbols that were counted, even if a summary was altered.
 - A tally refuses a chunk exactly when it overlaps an accepted one, reaches past the end or carries another table's signature. It refuses a length exactly when that differs from an earlier one or cuts off an accepted chunk. A refusal changes nothing, and nor does adding or joining an empty chunk.
 - Two summaries join exactly when they have the same signature, and they're neighbors or one is empty.
@@ -135,19 +162,19 @@ core/meaning.stet defines one sequential pass of a table as you wrote it, and `l
 - A report is final exactly when the length is known and accepted chunks cover all of it.
 - The missing ranges hold exactly the positions that no accepted chunk covers, up to the length, or else up to the furthest chunk. They're in order, and each gap is listed once and whole. If the length is known and you fetch each of them, none is refused, and the report is then final.
 - An outlook has just the table's names, and counts exactly the symbols that have arrived.
-- Whatever the missing symbols turn out to be, what the arrived ones add in one pass (with the endings, if they reach the known end) is between the least and the most. The whole stream has a span with at least the certain size of its symbols in the stated range.
-- An outlook depends only on which symbols have arrived and on the length, and a certain size never shrinks as more symbols or the length arrive.
+- Whatever the missing symbols turn out to be, what the arrived ones add in one pass from the starting state (with the endings, if they reach the known end) is between the least and the most. The whole stream has a span with at least the certain size of its symbols in the stated range.
+- An outlook depends only on the starting state, which symbols have arrived and the length, and a certain size never shrinks as more symbols or the length arrive.
 - When the report is final, the least and the most are both its total, and the certain span is exactly its longest.
 - No index in the package is out of range, and no join or outlook's sum overflows.
 
 The proofs stop at what you supply. Those about one pass take it that each summary was made from the same stream, at the position that you gave, and hasn't been altered since. For joins, reports and outlooks, they also take it that the stream has at most 2^48 symbols. Past that, joins and outlooks are only tested. That different tables never share a signature also rests on SHA-256 having no collision.
 
 ## What's only tested or checked
-- That those definitions say what this page does. Random tables, streams, cuts and orders are compared with a separate plain pass, beside examples that were worked out by hand.
+- That those definitions say what this page does. Random tables, starting states, streams, cuts and orders are compared with a separate plain pass, beside examples that were worked out by hand.
 - That an outlook's bounds and ranges are no wider than this page says, and that the earliest stretch wins a tie. Outlooks on random tables are compared with a separate plain one.
 - An outlook's speed, on 100,000 stretches.
 - The wording of each error.
-- That a summary from an earlier version still reads, and serves for an outlook.
+- That a summary from an earlier version still reads, and serves for an outlook and for a tally that names its starting state.
 - The demo, on files of up to 100 MB from Python's CSV writer, against its reader on random text, and on files that change as they're read.
 
 Three things are checked at run time. A summary that's read is refused unless it can be joined safely and its spans lie in order within its chunk. Adding an amount to a counter is checked for overflow, though no stream is long enough to cause one. Reading a chunk checks that each block was run from every state in use, which is also proved.
