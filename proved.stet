@@ -84,7 +84,6 @@ pub fn count_in_chunks(take tally: Tally, stream: List<u8>, chunks: [Range]) -> 
   }
 
   for chunk in chunks {
-    invariant tally.machine == machine and tally.origin == origin
     invariant tally.length == stream.size and tally.describes(stream)
     invariant every at: Position {
       if tally.covers(at) {
