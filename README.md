@@ -146,32 +146,46 @@ An outlook takes time for each stretch times a summary's size, and for each span
 Starting states share their work once they lead to the same state, so most machines read a chunk about once, at 100 to 200 MB/s on one core when we measured it. States that never meet, such as inside and outside quotes, each cost a reading.
 
 ## What's proved
-core/meaning.stet defines one sequential pass of a table as you wrote it, and `longest_span` in core/spans.stet says which span wins. proved.stet ties the calls together, from a table to its report, and core/outlook_laws.stet compares outlooks. For every table and stream, and for calls that return:
-- A table is accepted unless it has an unknown or repeated name, a state with no row for some symbol, a row that can never match, or a step that adds more than an Int holds (core/validity.stet). A `TableError` gives a fault that the table really has, with the right name or row in it.
+These hold for every table and stream, and for calls that return, within the limits at the end of this section. *One pass* means reading the stream a symbol at a time, by the table as you wrote it.
+
+**Tables**
+- A table is accepted unless it has an unknown or repeated name, a state with no row for some symbol, a row that can never match, or a row or a state's endings that add more than an Int holds. A `TableError` gives a fault that the table really has, with the right name or row in it.
 - Its machine takes the first row that matches, and does just what that row's actions and the last state's endings say.
-- A chunk's summary says what one pass does from each state, and so does any join of such summaries, in any grouping.
+
+**Summaries**
+- A chunk's summary says what one pass does from each state, and so does any join of summaries, in any grouping.
+- Two summaries join exactly when they were made with the same table, and they're neighbors or one is empty.
+- A summary reads back unchanged from its bytes or its JSON.
+
+**Tallies and reports**
 - A tally starts in the state that you name, or else in the table's start, and that never changes. A name is refused exactly when the table has no such state, and the error holds that name.
 - Naming the table's own start makes the very same tally as naming none.
-- A tally of such summaries reports the totals, longest spans and last state of one pass from its starting state, under just the table's names, whatever order they came in. A partial report does so for the symbols before the first gap.
-- A reported span never runs backward, or past the symbols that were counted, even if a summary was altered.
-- A tally refuses a chunk exactly when it overlaps an accepted one, reaches past the end or carries another table's signature. It refuses a length exactly when that differs from an earlier one or cuts off an accepted chunk. A refusal changes nothing, and nor does adding or joining an empty chunk.
-- Two summaries join exactly when they have the same signature, and they're neighbors or one is empty.
-- Each `Refusal` gives a true reason, with the right range or length in it.
-- A summary carries its table's signature, also after a join. That holds the SHA-256 of a text from which the whole table can be read back.
-- A summary reads back unchanged from its bytes or its JSON.
+- A final report has the totals, longest spans and last state of one pass from the starting state, whatever order the chunks came in. A partial report has those of the symbols before the first gap, without the endings or a span that's still open.
 - A report is final exactly when the length is known and accepted chunks cover all of it.
+- A span in a report never runs backward, or past the symbols that were counted, even if a summary was altered.
+- A tally refuses a chunk exactly when it was summarized with another table, or one of its symbols has already arrived or is past the end. It refuses a length exactly when that differs from an earlier one or cuts off an accepted chunk.
+- Each `Refusal` gives a true reason, with the right range or length in it. A refusal changes nothing, and nor does adding or joining an empty chunk.
 - The missing ranges hold exactly the positions that no accepted chunk covers, up to the length, or else up to the furthest chunk. They're in order, and each gap is listed once and whole. If the length is known and you fetch each of them, none is refused, and the report is then final.
-- An outlook has just the table's names, and counts exactly the symbols that have arrived.
-- Whatever the missing symbols turn out to be, what the arrived ones add in one pass from the starting state (with the endings, if they reach the known end) is between the least and the most. The whole stream has a span with at least the certain size of its symbols in the stated range.
-- An outlook depends only on the starting state, which symbols have arrived and the length, and a certain size never shrinks as more symbols or the length arrive.
-- When the report is final, the least and the most are both its total, and the certain span is exactly its longest.
-- No index in the package is out of range, and no join or outlook's sum overflows.
 
-The proofs stop at what you supply. Those about one pass take it that each summary was made from the same stream, at the position that you gave, and hasn't been altered since. For joins, reports and outlooks, they also take it that the stream has at most 2^48 symbols. Past that, joins and outlooks are only tested. That different tables never share a signature also rests on SHA-256 having no collision.
+**Outlooks**
+- An outlook counts exactly the symbols that have arrived. Like a report, it lists just the table's counters and spans.
+- Whatever the missing symbols turn out to be, what the arrived ones add in one pass from the starting state is between the least and the most. That includes the endings, if the length is known and the last symbol has arrived.
+- The whole stream has a span with at least the certain size of its symbols in the stated range.
+- An outlook depends only on the starting state, which symbols have arrived and the length. A certain size never shrinks as more symbols or the length arrive.
+- When the report is final, the least and the most are both its total, and the certain span is exactly its longest. Before then, that an outlook is as precise as this page says is only tested.
+
+No index in the library is out of range, and no sum in a join or an outlook overflows.
+
+**The limits**
+- What's proved of totals, spans and last states, in outlooks as well as reports, assumes that every summary came from the same stream, at the position that you gave, and hasn't been altered since. The package can't check that for you.
+- For joins, reports and outlooks, it also assumes a stream of at most 2^48 symbols, counting the missing ones. Past that, joins and outlooks are only tested, and reports aren't tested.
+- Tables are told apart by a SHA-256 hash of all that's in them, so the proofs assume that two tables never have the same hash.
+
+To read the definitions, see core/meaning.stet for one pass, `longest_span` in core/spans.stet for which span wins, and core/validity.stet for which tables are accepted. proved.stet ties the calls together, from a table to its report, and core/outlook_laws.stet compares outlooks.
 
 ## What's only tested or checked
-- That those definitions say what this page does. Random tables, starting states, streams, cuts and orders are compared with a separate plain pass, beside examples that were worked out by hand.
-- That an outlook's bounds and ranges are no wider than this page says, and that the earliest stretch wins a tie. Outlooks on random tables are compared with a separate plain one.
+- That the proofs' definitions say what this page does. Random tables, starting states, streams, cuts and orders are compared with a separate plain pass, beside examples that were worked out by hand.
+- That an outlook's bounds and ranges are no wider than this page says, that its certain sizes are no smaller, and that the earliest stretch wins a tie. Outlooks on random tables are compared with a separate plain one.
 - An outlook's speed, on 100,000 stretches.
 - The wording of each error.
 - That a summary from an earlier version still reads, and serves for an outlook and for a tally that names its starting state.
