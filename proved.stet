@@ -4,7 +4,7 @@ must only panic explicitly
 
 import ./chunkcount { Machine, Position, Range, Report, Summary, Table, Tally }
 import ./core/agreement
-import ./core/meaning { are_final_results, are_results_so_far, with_start }
+import ./core/meaning { are_final_results, are_results_so_far, final_total, with_start }
 import ./core/results { spans_lie_within }
 import ./core/validity { is_valid }
 
@@ -128,4 +128,33 @@ pub fn fetch_what_is_missing(take tally: Tally, stream: List<u8>) -> Report {
   }
 
   tally.report()
+}
+
+// Cuts a stream into days at any midnights, carries the state over, and adds up one counter as
+// README.md says to. That gives the total of one pass over the whole stream.
+pub fn add_up_days(source: Table, stream: List<u8>, midnights: [Size], counter: Text) -> i128 {
+  require source.counters.has(counter), midnights.is_sorted()
+  require every midnight in midnights { midnight <= stream.size }
+  claim succeeds == is_valid(source)
+  claim if succeeds { result == final_total(source, stream, counter) }
+
+  machine = Machine(source)
+  var state = source.start, begun: Size = 0, sum: i128 = 0
+  for midnight in midnights {
+    :final(results) = tally_day(machine, state, stream[begun..midnight]).report()
+      else panic("the whole day was added")
+    sum += results.totals[counter]
+    state = results.state
+    begun = midnight
+  }
+
+  :final(results) =
+    tally_day(machine, state, stream[begun..]).report() else panic("the whole day was added")
+  sum + results.totals[counter]
+}
+
+fn tally_day(machine: Machine, state: Str, day: [u8]) -> Tally {
+  var tally = Tally.starting_in(machine, state, day.size)
+  tally.add(Summary.of(machine, 0, day))
+  tally
 }

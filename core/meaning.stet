@@ -87,6 +87,12 @@ internal spec fn total_of(source: Table, symbols: [u8], counter: Str) -> Int {
   total_of(source, symbols[..symbols.size - 1], counter) + amount_in(row.actions, counter)
 }
 
+// One counter's total for a whole stream, with its last state's endings.
+pub spec fn final_total(source: Table, stream: [u8], counter: Str) -> Int {
+  total_of(source, stream, counter)
+    + amount_in(ending_actions(source.endings, state_reached(source, stream)), counter)
+}
+
 internal spec fn all_marks(source: Table, symbols: [u8], span: Str) -> [Mark] {
   require symbols.size <= max_position
 

@@ -154,9 +154,9 @@ test "naming the table's own start gives the same answers as naming none" (seed:
   }
 }
 
-test "with no endings, days that carry their state on add up to one long pass" (seed: u64) {
+test "days that carry their state on add up to one long pass" (seed: u64) {
   var rng = random.new(seed)
-  source = Table { ..any_table(edit rng), endings: [] }
+  source = any_table(edit rng)
   machine = Machine(source)
   days = List.filled_by(1 + rng.below(4), _ => any_stream(edit rng))
   var state = source.start, totals = Map.of(source.counters, name => (name, i128(0)))
