@@ -18,6 +18,7 @@ None.
 12. Naming the table's own start gives just the same answers as naming none.
 13. A tally starts in one of the table's states, and that never changes. Any other name is refused, with an error that gives it.
 14. A summary doesn't depend on where a stream starts, so it serves a tally with any starting state.
+15. However I cut a stream into days and carry the state over, I get the totals of one pass over all of it by adding the totals before the endings for every day but the last, and the usual totals for the last.
 
 ## Other rules
 - A summary carries no checksum and no stream name, since those are the caller's job.

@@ -78,6 +78,7 @@ When the stream ends, the table's `endings` for its last state run, such as `End
 | `tally.add(summary)` | Adds a summary, and joins it to its neighbors. It refuses an overlap (even a repeat), a chunk past the end, or another table's summary. |
 | `tally.missing()` | Lists the ranges that haven't arrived. Without a length, those are just the gaps before the furthest chunk. |
 | `tally.report()` | Returns `:final(results)` if the length is known and nothing is missing. Otherwise it returns `:partial`, with what's `missing` and the results `so_far` for the `counted` symbols before the first gap. Those leave out a span that's still open. |
+| `tally.totals_before_endings()` | Returns a final report's totals without anything that the endings add, or none if the report isn't final yet. |
 | `tally.outlook()` | Says what's certain from all that has arrived, including the chunks after a gap. Ask at any time, since it changes nothing. |
 
 A refused chunk or length is a failure of type `Refusal`. A starting state that the table doesn't have fails with `TableError.unknown_state(name)`. An empty chunk is accepted anywhere, and changes nothing.
@@ -107,6 +108,39 @@ That prints:
 Workers aren't told the state, since a summary serves a tally that starts in any of them. Reports and outlooks both use it, and it can't be changed later. Take it from a final report, since a partial one gives the state at its first gap.
 
 **Only the state is carried over.** Each day starts at position 0, with every counter at 0 and no span open, and its endings run as usual. So the outage that crosses midnight is 2..4 on the first day and isn't a span on the second, whose longest is 3..4. Neither report gives its whole size.
+
+### Adding up days
+Each day's totals include its endings, though the stream only ends once. So **add the totals before the endings for every day but the last, and the usual totals for the last.** That gives the totals of one pass over the whole stream, however it's cut.
+
+```stet
+// Counts a word at the space after it, and the last one in an ending.
+machine = Machine(Table {
+  start: "gap",
+  counters: ["words"],
+  rows: [
+    Row { from: "gap", on: :one_of(" "), to: "gap" },
+    Row { from: "gap", on: :other, to: "word" },
+    Row { from: "word", on: :one_of(" "), to: "gap", actions: [:add("words", 1)] },
+    Row { from: "word", on: :other, to: "word" },
+  ],
+  endings: [chunkcount.Ending { state: "word", actions: [:add("words", 1)] }],
+})
+
+days = ["hel", "lo ", "you"]
+var state: Text = "gap", words: i128 = 0
+for index, day in days {
+  var tally = Tally.starting_in(machine, state, length: day.size)
+  tally.add(Summary.of(machine, 0, day))
+  :final(results) = tally.report() else panic("the whole day was added")
+  before_endings = tally.totals_before_endings() else panic("the report is final")
+  words += if index < days.size - 1 { before_endings["words"] } else { results.totals["words"] }
+  state = results.state
+}
+
+Console.print("{words} words")
+```
+
+That prints `2 words`, where adding the usual totals would give 3.
 
 ## Outlooks
 A report stops at the first gap, and some chunks never come. An outlook uses all that has arrived. With the machine above, and two of twelve checks lost:
@@ -162,6 +196,8 @@ These hold for every table and stream, and for calls that return, within the lim
 - Naming the table's own start makes the very same tally as naming none.
 - A final report has the totals, longest spans and last state of one pass from the starting state, whatever order the chunks came in. A partial report has those of the symbols before the first gap, without the endings or a span that's still open.
 - A report is final exactly when the length is known and accepted chunks cover all of it.
+- There are totals before the endings exactly when the report is final, and they're just what the rows add in one pass from the starting state.
+- However a stream is cut into days, carrying the state over from the table's start and adding the days up as above gives the totals of one pass over all of it.
 - A span in a report never runs backward, or past the symbols that were counted, even if a summary was altered.
 - A tally refuses a chunk exactly when it was summarized with another table, or one of its symbols has already arrived or is past the end. It refuses a length exactly when that differs from an earlier one or cuts off an accepted chunk.
 - Each `Refusal` gives a true reason, with the right range or length in it. A refusal changes nothing, and nor does adding or joining an empty chunk.

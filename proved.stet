@@ -2,9 +2,12 @@
 
 must only panic explicitly
 
-import ./chunkcount { Machine, Position, Range, Report, Summary, Table, Tally }
+import ./chunkcount { Machine, Position, Range, Report, Results, Summary, Table, Tally }
 import ./core/agreement
-import ./core/meaning { are_final_results, are_results_so_far, final_total, with_start }
+import ./core/meaning {
+  are_final_results, are_results_so_far, are_totals_before_endings, final_total, state_reached,
+  total_of, with_start,
+}
 import ./core/results { spans_lie_within }
 import ./core/validity { is_valid }
 
@@ -140,21 +143,57 @@ pub fn add_up_days(source: Table, stream: List<u8>, midnights: [Size], counter: 
 
   machine = Machine(source)
   var state = source.start, begun: Size = 0, sum: i128 = 0
-  for midnight in midnights {
-    :final(results) = tally_day(machine, state, stream[begun..midnight]).report()
-      else panic("the whole day was added")
-    sum += results.totals[counter]
+  for done, midnight in midnights {
+    invariant begun == if done == 0 { 0 } else { midnights[done - 1] }
+    invariant machine.states.has(state) and state == state_reached(source, stream[..begun])
+    invariant sum == total_of(source, stream[..begun], counter)
+
+    (results, before_endings) = count_day(machine, source, state, stream[begun..midnight])
+
+    proof agreement.day_carries_on(
+      machine,
+      source,
+      stream[..begun],
+      stream[begun..midnight],
+      counter,
+    )
+
+    sum += before_endings[counter]
     state = results.state
     begun = midnight
   }
 
-  :final(results) =
-    tally_day(machine, state, stream[begun..]).report() else panic("the whole day was added")
+  (results, _) = count_day(machine, source, state, stream[begun..])
+
+  proof agreement.day_carries_on(machine, source, stream[..begun], stream[begun..], counter)
+
   sum + results.totals[counter]
 }
 
-fn tally_day(machine: Machine, state: Str, day: [u8]) -> Tally {
+// A day's final results, and its totals before the endings.
+fn count_day(
+  machine: Machine,
+  source: Table,
+  state: Text,
+  day: [u8],
+) -> (Results, Map<Text, i128>) {
+  proved require machine.follows(source), machine.states.has(state)
+  claim succeeds
+  claim if succeeds { machine.states.has(result.0.state) }
+  claim if succeeds { are_final_results(result.0, with_start(source, state), day) }
+  claim if succeeds {
+    are_totals_before_endings(result.1, with_start(source, state), day)
+  }
+
   var tally = Tally.starting_in(machine, state, day.size)
   tally.add(Summary.of(machine, 0, day))
-  tally
+  prove tally.could_be(day)
+
+  :final(results) = tally.report() else panic("the whole day was added")
+  before_endings = tally.totals_before_endings() else panic("the report is final")
+
+  proof agreement.final_results_agree(results, machine, tally.origin, source, day)
+  proof agreement.passes_agree(machine, tally.origin, source, day)
+
+  (results, before_endings)
 }

@@ -30,3 +30,9 @@ test "fetching the gaps on both sides of a chunk finishes a tally" {
   tally.add(Summary.of(tally.machine, 2, stream[2..6]))
   expect fetch_what_is_missing(tally, stream) is :final(results) and results.totals["words"] == 3
 }
+
+test "days add up to one pass, in which only the last day's ending runs" {
+  quoted = copy `"a" "b`.bytes
+  expect add_up_days(samples.quotes(), quoted, [1, 1, 2, 5], "unclosed") == 1
+  expect add_up_days(samples.quotes(), quoted, [1, 1, 2, 5], "quotes") == 1
+}

@@ -78,11 +78,11 @@ spec fn last_row(source: Table, symbols: [u8]) -> Row? {
   source.rows[try first_row(source.rows, state, symbol)]
 }
 
-internal spec fn state_reached(source: Table, symbols: [u8]) -> Text {
+pub spec fn state_reached(source: Table, symbols: [u8]) -> Text {
   last_row(source, symbols)?.to else source.start
 }
 
-internal spec fn total_of(source: Table, symbols: [u8], counter: Str) -> Int {
+pub spec fn total_of(source: Table, symbols: [u8], counter: Str) -> Int {
   row = last_row(source, symbols) else return 0
   total_of(source, symbols[..symbols.size - 1], counter) + amount_in(row.actions, counter)
 }
@@ -111,6 +111,16 @@ pub spec fn are_results_so_far(results: Results, source: Table, symbols: [u8]) -
     and every name, longest in results.longest {
       longest == longest_span(all_marks(source, symbols, name))
     }
+}
+
+// Whether these are what the table's rows add in a whole stream, and nothing that its endings do.
+pub spec fn are_totals_before_endings(
+  totals: Map<Text, i128>,
+  source: Table,
+  stream: [u8],
+) -> Bool {
+  totals.keys() == source.counters
+    and every name, total in totals { total == total_of(source, stream, name) }
 }
 
 // Whether these are what the table finds in a whole stream, once its last state's endings have

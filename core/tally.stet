@@ -3,12 +3,13 @@
 import ./effect { Effect }
 import ./machine { Machine }
 import ./outlook { Outlook }
+import ./pass { count_in }
 import ./pieces { Pieces }
 import ./range { Position, Range, are_in_order_and_apart, max_position }
 import ./true_spans { has_span, offer_is_true }
 import ./readings { all_readings_meet, range_decides_stretch }
 import ./refusal { Refusal }
-import ./results { Results, spans_lie_within }
+import ./results { Results, named, spans_lie_within }
 import ./stretch { ranges_of }
 import ./summary { Summary }
 import ./tables { TableError }
@@ -186,16 +187,38 @@ pub fn Tally.report(self) -> Report {
     :partial(partial) => spans_lie_within(partial.so_far, partial.counted)
   }
 
-  (counted, effect) = match @pieces.prefix() {
-    some(prefix) => (prefix.range.end, prefix.effects[@origin])
-    none => (0, Effect.of(@machine, @origin, 0, []))
-  }
-
+  (counted, effect) = @before_first_gap()
   if @length == counted {
     return :final(Results.at_end(@machine, @origin, effect, counted))
   }
 
   :partial(Partial { counted, so_far: Results.of(@machine, @origin, effect), missing: @missing() })
+}
+
+// A final report's totals without anything that the endings add, or none if it isn't final yet.
+// Add these up for each day but the last, when one stream is cut into several.
+pub fn Tally.totals_before_endings(self) -> Map<Text, i128>? {
+  claim (result is not none) == (@report() is :final(_))
+  claim if result is some(totals) { totals.keys() == @machine.counters }
+  claim every stream: List<u8> {
+    if @could_be(stream) and result is some(totals) {
+      every counter, name in @machine.counters {
+        totals.get(name) is some(total) and total == count_in(@machine, @origin, stream, counter)
+      }
+    }
+  }
+
+  (counted, effect) = @before_first_gap()
+  if @length != counted { return none }
+  named(@machine.counters, effect.counts)
+}
+
+// How many symbols come before the first gap, and their effect from the starting state.
+fn Tally.before_first_gap(self) -> (Position, Effect) {
+  match @pieces.prefix() {
+    some(prefix) => (prefix.range.end, prefix.effects[@origin])
+    none => (0, Effect.of(@machine, @origin, 0, []))
+  }
 }
 
 // What's certain from all that has arrived, including the chunks after a gap.

@@ -160,11 +160,13 @@ test "days that carry their state on add up to one long pass" (seed: u64) {
   machine = Machine(source)
   days = List.filled_by(1 + rng.below(4), _ => any_stream(edit rng))
   var state = source.start, totals = Map.of(source.counters, name => (name, i128(0)))
-  for day in days {
+  for index, day in days {
     var tally = Tally.starting_in(machine, state, day.size)
     for chunk in any_chunks(edit rng, machine, day) { tally.add(chunk) }
     :final(results) = tally.report() else panic("nothing is missing")
-    for name, total in results.totals { totals[name] += total }
+    before_endings = tally.totals_before_endings() else panic("the report is final")
+    added = if index == days.size - 1 { results.totals } else { before_endings }
+    for name, total in added { totals[name] += total }
     state = results.state
   }
 
@@ -222,6 +224,19 @@ fn watch_arrivals<E>(edit rng: Rng, source: Table, stream: [u8], check: fn(Tally
 
     check(tally, has_arrived)
   }
+}
+
+test "the totals before the endings are the plain pass's, once the report is final" (seed: u64) {
+  var rng = random.new(seed)
+  source = any_table(edit rng)
+  stream = any_stream(edit rng)
+  watch_arrivals(edit rng, source, stream, (tally, has_arrived) => {
+    if tally.length is none or has_arrived.has(false) {
+      expect tally.totals_before_endings() is none
+    } else {
+      expect tally.totals_before_endings() == one_pass(source, stream, is_whole: false).totals
+    }
+  })
 }
 
 // The plain outlook knows nothing of cuts or order.

@@ -1,6 +1,6 @@
 // Adds up days that carry their state over, as README.md says to.
 
-import chunkcount { Ending, Machine, Results, Row, Summary, Table, Tally }
+import chunkcount { Bounds, Ending, Machine, Results, Row, Summary, Table, Tally }
 
 // Counts a word at the space after it, and the last one in an ending.
 fn words() -> Table {
@@ -36,9 +36,30 @@ fn carried(source: Table, days: [Str]) -> List<Tally> {
   tallies
 }
 
+fn words_before_endings(tally: Tally) -> i128 {
+  totals = tally.totals_before_endings() else panic("the report is final")
+  totals["words"]
+}
+
 test "a word that crosses midnight is counted once" {
   days = carried(words(), ["hel", "", "lo ", "you"])
   totals = days.map(day => final_results(day).totals["words"])
-  expect totals == [1, 1, 1, 1]
-  expect totals.sum() == 2
+  before_endings = days.map(words_before_endings)
+  expect totals == [1, 1, 1, 1] and before_endings == [0, 0, 1, 0]
+  expect before_endings[..3].sum() + totals[3] == 2
+}
+
+test "a total before the endings leaves out every one of them" {
+  var source = words()
+  source.endings.push(Ending { state: "word", actions: [:add("words", -5)] })
+  tally = carried(source, ["a b c"])[0]
+  expect words_before_endings(tally) == 2
+  expect final_results(tally).totals["words"] == -2
+  expect tally.outlook().totals["words"] == Bounds { least: -2, most: -2 }
+}
+
+test "a total before the endings can be larger than an Int" {
+  var source = words()
+  source.rows[2].actions = [:add("words", Int.max_value())]
+  expect words_before_endings(carried(source, ["a b c"])[0]) == 2 * i128(Int.max_value())
 }
