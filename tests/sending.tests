@@ -1,5 +1,5 @@
 import bytes
-import chunkcount { Bounds, CertainSpan, Machine, Range, Summary, Tally }
+import chunkcount { Bounds, CertainSpan, Ending, Machine, Range, Row, Summary, Table, Tally }
 import codec
 import json
 import ./samples
@@ -51,6 +51,29 @@ test "what an earlier version sent serves a tally that names its starting state"
   expect tally.report() is :final(results)
     and results.totals["words"] == 2
     and results.longest["word"] == Range { start: 104, end: 109 }
+}
+
+// An earlier version gave this digest, and a summary only serves a table that has the same one.
+test "a table with every kind of part keeps its digest" {
+  source = Table {
+    start: "é\"",
+    counters: ["n"],
+    spans: ["s"],
+    rows: [
+      Row {
+        from: "é\"",
+        on: :one_of([255, 254, 0, 255]),
+        to: "b",
+        actions: [:add("n", Int.min_value()), :open("s"), :close_after("s")],
+      },
+      Row { from: "é\"", on: :between(0, 255), to: "b", actions: [:close("s"), :open_after("s")] },
+      Row { from: "b", on: :other, to: "b" },
+    ],
+    endings: [Ending { state: "b", actions: [:discard("s")] }],
+  }
+
+  sent = json.parse(json.encode(Summary.of(Machine(source), 0, "")))
+  expect sent.at("signature").at("digest").text() == "IkVihVMQPgfqd1J5k9Dif5GW59E7NENlJQ4aPJIFV3E="
 }
 
 // No test could read this many symbols, so the summary of a few is stretched.
