@@ -19,10 +19,12 @@ None.
 13. A tally starts in one of the table's states, and that never changes. Any other name is refused, with an error that gives it.
 14. A summary doesn't depend on where a stream starts, so it serves a tally with any starting state.
 15. However I cut a stream into days and carry the state over, I get the totals of one pass over all of it by adding the totals before the endings for every day but the last, and the usual totals for the last.
+16. A table that I write as JSON and read back is the same table, and its summaries join with the original's.
+17. Summaries keep their form, and those that an earlier version sent still serve.
 
 ## Other rules
 - A summary carries no checksum and no stream name, since those are the caller's job.
-- Two tables are the same only if they're written the same, with the same names and the same order of rows.
+- Two tables are the same only if they're written the same, with the same names, the same order of rows, and the same order and repeats in each `one_of`.
 - A state that has several endings runs them as one list of actions, so the `_after` actions of them all come last.
 - A span that opens and closes at the same place has a size of 0, and still counts as a span.
 - A stream's length can be given again, but not changed, and it can't be less than the end of an accepted chunk.

@@ -55,7 +55,7 @@ demo/main.stet counts a CSV file's records on several cores, though its quoted f
 ## Tables
 A symbol is a byte. For other items, map each to a symbol first, as in `checks.map(check => u8(check.failed))`. A position counts symbols from 0, and a range leaves out its end.
 
-A row applies to `:one_of("abc")`, `:between('a', 'z')` or `:other` symbols, and the first that matches wins. `:one_of` takes each byte by itself, so a character of several bytes needs a row for each of them in turn. `Machine(table)` refuses a table that has a misspelled name, a state with no row for some symbol, or a row that can never match. If you keep a table as JSON, read it with `json.decode_strict`, since `json.decode` skips a misspelled field.
+A row applies to `:one_of("abc")`, `:between('a', 'z')` or `:other` symbols, and the first that matches wins. `:one_of` takes each byte by itself, so a character of several bytes needs a row for each of them in turn. `Machine(table)` refuses a table that has a misspelled name, a state with no row for some symbol, or a row that can never match.
 
 | Action | What it does |
 |-|-|
@@ -67,6 +67,45 @@ A row applies to `:one_of("abc")`, `:between('a', 'z')` or `:other` symbols, and
 A row's actions run in order, except that the `_after` ones run last. Spans with different names are independent, and the earliest wins a tie for longest.
 
 When the stream ends, the table's `endings` for its last state run, such as `Ending { state: "quoted", actions: [:discard("quote")] }`. Any span that's still open is then closed, and counts.
+
+### Tables in JSON
+This is the table from the top of this page:
+
+```json
+{
+  "start": "up",
+  "counters": ["outages"],
+  "spans": ["outage"],
+  "rows": [
+    {"from": "up", "on": {"one_of": [120]}, "to": "down",
+     "actions": [{"add": ["outages", 1]}, {"open": "outage"}]},
+    {"from": "up", "on": "other", "to": "up"},
+    {"from": "down", "on": {"one_of": [120]}, "to": "down"},
+    {"from": "down", "on": "other", "to": "up", "actions": [{"close": "outage"}]}
+  ],
+  "endings": []
+}
+```
+
+Write one with `json.encode(table)`. Read it with `json.decode_strict<Table>(text)`, since `json.decode` skips a misspelled field.
+
+A symbol is a number from 0 to 255, so `:one_of("ACGT")` is `{"one_of": [65, 67, 71, 84]}` and `:between('a', 'z')` is `{"between": [97, 122]}`. A string could mean letters or base64, so it's refused, with an error such as `"rows[0].on.one_of": must be a list`.
+
+**To convert a table that an earlier version saved,** replace each `one_of` string, which is base64, with the list of its bytes. Keep their order and any repeats. It's then the same table, and its old summaries still serve. In Python:
+
+```python
+import base64, json, sys
+
+table = json.load(sys.stdin)
+for row in table["rows"]:
+    if "one_of" in row["on"]:
+        row["on"]["one_of"] = list(base64.b64decode(row["on"]["one_of"], validate=True))
+json.dump(table, sys.stdout)
+```
+
+If you wrote a string by hand and meant its letters, list their bytes instead, as `list("ACGT".encode())` does. Then summarize your chunks again, since the earlier version took those letters for base64.
+
+A table inside a type of yours that's saved as bytes needs no converting. Its bytes are the same, though stet will ask you to confirm that with `stet accept`.
 
 ## Calls
 | Call | What it does |
@@ -185,6 +224,7 @@ These hold for every table and stream, and for calls that return, within the lim
 **Tables**
 - A table is accepted unless it has an unknown or repeated name, a state with no row for some symbol, a row that can never match, or a row or a state's endings that add more than an Int holds. A `TableError` gives a fault that the table really has, with the right name or row in it.
 - Its machine takes the first row that matches, and does just what that row's actions and the last state's endings say.
+- A table reads back unchanged from its JSON, strictly or not, and its summaries then join with the original's.
 
 **Summaries**
 - A chunk's summary says what one pass does from each state, and so does any join of summaries, in any grouping.
@@ -224,7 +264,8 @@ To read the definitions, see core/meaning.stet for one pass, `longest_span` in c
 - That an outlook's bounds and ranges are no wider than this page says, that its certain sizes are no smaller, and that the earliest stretch wins a tie. Outlooks on random tables are compared with a separate plain one.
 - An outlook's speed, on 100,000 stretches.
 - The wording of each error.
-- That a summary from an earlier version still reads, and serves for an outlook and for a tally that names its starting state.
+- That `one_of` is a list of numbers in JSON, and that every string there is refused.
+- That a table's hash is the one that earlier versions gave it, and that a summary from one of them still reads, and serves for an outlook and for a tally that names its starting state.
 - The demo, on files of up to 100 MB from Python's CSV writer, against its reader on random text, and on files that change as they're read.
 
 Three things are checked at run time. A summary that's read is refused unless it can be joined safely and its spans lie in order within its chunk. Adding an amount to a counter is checked for overflow, though no stream is long enough to cause one. Reading a chunk checks that each block was run from every state in use, which is also proved.

@@ -2,6 +2,7 @@
 
 must only panic explicitly
 
+import json
 import ./chunkcount { Machine, Position, Range, Report, Results, Summary, Table, Tally }
 import ./core/agreement
 import ./core/meaning {
@@ -131,6 +132,23 @@ pub fn fetch_what_is_missing(take tally: Tally, stream: List<u8>) -> Report {
   }
 
   tally.report()
+}
+
+// A table reads back unchanged from its JSON, strictly or not.
+pub fn read_back(source: Table) -> (Table, Table) {
+  claim succeeds
+  claim if succeeds { result.0 == source and result.1 == source }
+
+  written = json.encode(source)
+  (json.decode<Table>(written), json.decode_strict<Table>(written))
+}
+
+// And its summaries then join with the original's.
+pub fn join_across_json(source: Table, first: List<u8>, second: List<u8>) -> Summary {
+  claim succeeds == is_valid(source)
+
+  (_, reread) = read_back(source)
+  Summary.of(Machine(source), 0, first).join(Summary.of(Machine(reread), first.size, second))
 }
 
 // Cuts a stream into days at any midnights, carries the state over, and adds up one counter as

@@ -31,6 +31,11 @@ test "fetching the gaps on both sides of a chunk finishes a tally" {
   expect fetch_what_is_missing(tally, stream) is :final(results) and results.totals["words"] == 3
 }
 
+test "a table's summary joins with one from its JSON" {
+  joined = join_across_json(samples.words(), stream[..6], stream[6..])
+  expect joined == Summary.of(Machine(samples.words()), 0, stream)
+}
+
 test "days add up to one pass, in which only the last day's ending runs" {
   quoted = copy `"a" "b`.bytes
   expect add_up_days(samples.quotes(), quoted, [1, 1, 2, 5], "unclosed") == 1

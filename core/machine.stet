@@ -1,7 +1,7 @@
 // Checks a table, and turns its names into indexes.
 
-import json
 import sha256
+import ./digest { hashed_text }
 import ./meaning { amount_in, ending_actions, first_row, marks_after, marks_before, marks_of }
 import ./pass { marked }
 import ./range { Position }
@@ -124,7 +124,7 @@ pub fn Machine.new(source: Table) -> Machine fails TableError {
   // All of the table is hashed, just as it's written. A summary keeps its counts by position, so
   // even the order of the names matters.
   claim if succeeds {
-    result.signature.digest == sha256.sha256(json.encode(source))
+    result.signature.digest == sha256.sha256(hashed_text(source))
   }
 
   names = Names.of(source)
@@ -135,7 +135,7 @@ pub fn Machine.new(source: Table) -> Machine fails TableError {
   row_for = rows_by_state(source.rows, names)
 
   signature = Signature {
-    digest: sha256.sha256(json.encode(source)),
+    digest: sha256.sha256(hashed_text(source)),
     states: states.size,
     counters: source.counters.size,
     spans: source.spans.size,
@@ -151,12 +151,6 @@ pub fn Machine.new(source: Table) -> Machine fails TableError {
     endings,
     signature,
   }
-}
-
-// The text that's hashed holds the whole table, so only a collision in SHA-256 could give two
-// different tables one signature.
-pub proof fn hashed_text_loses_nothing(source: Table) {
-  claim json.try_decode<Table>(json.encode(source)) == source
 }
 
 internal fn Machine.step(self, state: Size, symbol: u8) -> read Step {

@@ -13,6 +13,10 @@ pub data Table is Json {
   endings: List<Ending> = [],
 }
 
+pub proof fn table_reads_back(source: Table) {
+  claim json.try_decode<Table>(json.encode(source)) == source
+}
+
 // In the state `from`, a symbol that's in `on` runs the actions and leads to the state `to`.
 pub data Row { from: Text, on: Symbols, to: Text, actions: List<Action> = [] }
 
@@ -21,6 +25,29 @@ pub data Ending { state: Text, actions: List<Action> }
 
 // `between` includes both of its ends, and `other` is whatever the state's earlier rows left.
 pub type Symbols = one_of(List<u8>) | between(u8, u8) | other
+
+// JSON has a List<u8> in base64, which can't be told from letters such as "ACGT". It has a list of
+// a refined u8 as numbers.
+pub type SymbolNumber = u8 where 0 <= it <= 255
+pub type WrittenSymbols = one_of(List<SymbolNumber>) | between(u8, u8) | other
+
+pub Symbols is StandIn {
+  fn stand_in(self) -> WrittenSymbols {
+    match self {
+      :one_of(symbols) => :one_of(symbols.map(symbol => SymbolNumber(symbol)))
+      :between(low, high) => :between(low, high)
+      :other => :other
+    }
+  }
+
+  fn from_stand_in(take written: WrittenSymbols) -> Symbols? {
+    match written {
+      :one_of(numbers) => :one_of(numbers.map(number => u8(number)))
+      :between(low, high) => :between(low, high)
+      :other => :other
+    }
+  }
+}
 
 // `open` and `close` act just before the symbol, so it's the first one in the span or the first one
 // outside it. `discard` drops an open span there, without counting it. `open_after` and
