@@ -1,5 +1,9 @@
+import chunkcount { Range }
 import system { FakeDisk }
 import tasks
+import server/scenarios { CommandResult, run_command }
+
+const mark: List<u8> = [0xef, 0xbb, 0xbf]
 
 // The numbers of records, fields and unclosed quotes.
 fn totals_of(text: Str) -> List<i128> {
@@ -47,4 +51,28 @@ test "however a file is edited as it's read, final totals are those of one versi
       expect found == totals_of(before) or found == totals_of(after)
     }
   })
+}
+
+// Runs the demo on a file, in chunks of 1 to 4 bytes and of the default size.
+fn expect_demo(contents: [u8], expected: CommandResult) {
+  scenarios.run(main, autostart: false, files: [("file.csv", contents)], () => {
+    for chunk_size in ["1", "2", "3", "4", ""] {
+      expect run_command("file.csv {chunk_size}") == expected
+    }
+  })
+}
+
+fn printed(totals: [i128], longest: Range?) -> CommandResult {
+  var stdout = "records: {totals[0]}\nfields: {totals[1]}\nunclosed quotes: {totals[2]}\n"
+  if longest is some(record) {
+    stdout += "longest record: {record.size()} bytes, at {record}\n"
+  }
+
+  CommandResult { stdout }
+}
+
+test "a byte order mark at a file's start belongs to no record" with scenarios {
+  contents = concat([mark, "\"name\n\",age\r\nJo,3\r\nAl,4\r\n"])
+  expect_demo(contents, printed([3, 6, 0], Range { start: 3, end: 14 }))
+  expect_demo(mark, printed([0, 0, 0], none))
 }
