@@ -5,14 +5,16 @@ import server/scenarios { CommandResult, run_command }
 
 const mark: List<u8> = [0xef, 0xbb, 0xbf]
 
-// The numbers of records, fields and unclosed quotes.
-fn totals_of(text: Str) -> List<i128> {
+fn results_of(text: [u8]) -> Results {
   machine = Machine(csv_table())
   var tally = Tally(machine, text.size)
   tally.add(Summary.of(machine, 0, text))
   :final(results) = tally.report() else panic("nothing is missing")
-  results.totals.values()
+  results
 }
+
+// The numbers of records, fields and unclosed quotes.
+fn totals_of(text: Str) -> List<i128> { results_of(text).totals.values() }
 
 test "a quote mark only opens a quoted field at the field's start" {
   expect totals_of("nail,5\" long\nbolt,3\" long\nnut,1\n") == [3, 6, 0]
@@ -75,4 +77,29 @@ test "a byte order mark at a file's start belongs to no record" with scenarios {
   contents = concat([mark, "\"name\n\",age\r\nJo,3\r\nAl,4\r\n"])
   expect_demo(contents, printed([3, 6, 0], Range { start: 3, end: 14 }))
   expect_demo(mark, printed([0, 0, 0], none))
+}
+
+test "a mark anywhere else, or part of one, is ordinary text" with scenarios {
+  expect_demo(concat(["a\n", mark, "\"b,c\"\n"]), printed([2, 3, 0], Range { start: 2, end: 10 }))
+  expect_demo(concat([mark[..2], "\"a,b\"\n"]), printed([1, 2, 0], Range { start: 0, end: 7 }))
+}
+
+// Files are drawn from these, so that they often have marks and parts of them.
+const pieces: List<List<u8>> = [mark, [0xef], [0xbb], [0xbf], ['"'], [','], ['\n'], ['a']]
+
+type Piece = Int where 0 <= it < pieces.size
+
+test "any file counts as what follows its mark, with other high bytes as letters" (
+  drawn: List<Piece>,
+) with scenarios {
+  contents = concat([mark[..each(0..=3)], drawn.flat_map(piece => pieces[piece])])
+  text = contents.strip_prefix(mark) else contents[..]
+  skipped = contents.size - text.size
+  results = results_of(text.map(byte => if byte < 128 { byte } else { 'a' }))
+  longest = results.longest["record"].map(record => Range {
+    start: skipped + record.start,
+    end: skipped + record.end,
+  })
+
+  expect_demo(contents, printed(results.totals.values(), longest))
 }
