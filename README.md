@@ -52,6 +52,8 @@ demo/main.stet counts a CSV file's records on several cores, though its quoted f
     printf 'id,note\n1,"two\nlines"\n' > tmp/notes.csv
     tmp/demo tmp/notes.csv 4    # in chunks of 4 bytes
 
+A byte order mark (EF BB BF) at the very start of the file belongs to no record, though positions still count from the file's first byte. Anywhere else it's ordinary text, and so is part of one.
+
 ## Tables
 A symbol is a byte. For other items, map each to a symbol first, as in `checks.map(check => u8(check.failed))`. A position counts symbols from 0, and a range leaves out its end.
 
@@ -266,6 +268,6 @@ To read the definitions, see core/meaning.stet for one pass, `longest_span` in c
 - The wording of each error.
 - That `one_of` is a list of numbers in JSON, and that every string there is refused.
 - That a table's hash is the one that earlier versions gave it, and that a summary from one of them still reads, and serves for an outlook and for a tally that names its starting state.
-- The demo, on files of up to 100 MB from Python's CSV writer, against its reader on random text, and on files that change as they're read.
+- The demo, on files of up to 100 MB from Python's CSV writer, against its reader on random text, on random files with byte order marks, and on files that change as they're read.
 
 Three things are checked at run time. A summary that's read is refused unless it can be joined safely and its spans lie in order within its chunk. Adding an amount to a counter is checked for overflow, though no stream is long enough to cause one. Reading a chunk checks that each block was run from every state in use, which is also proved.

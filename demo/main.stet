@@ -6,6 +6,7 @@ import cores
 import io
 
 const default_chunk_size = 1 << 20
+const utf8_mark: List<u8> = [0xef, 0xbb, 0xbf]
 
 fn csv_table() -> Table {
   begin: List<Action> = [:add("records", 1), :add("fields", 1), :open("record")]
@@ -49,11 +50,19 @@ fn tally_chunks(file: io.File, length: Size, chunk_size: Int) -> Tally {
   require chunk_size > 0
 
   machine = Machine(csv_table())
-  starts = List.filled_by(length.ceil_div(chunk_size), index => index * chunk_size)
+  var begun = Tally(machine, length), first: Size = 0
+  if read_chunk(file, 0, min(utf8_mark.size, length)) == utf8_mark {
+    // Blank lines stand in for the mark, since they too take up positions and are in no record.
+    begun.add(Summary.of(machine, 0, "\n".repeat(utf8_mark.size)))
+    first = utf8_mark.size
+  }
+
+  starts =
+    List.filled_by((length - first).ceil_div(chunk_size), index => first + index * chunk_size)
   var whole = cores.fold(
     starts,
     :any_order,
-    Tally(machine, length),
+    begun,
     start => summarize(machine, file, start, min(chunk_size, length - start)),
     (edit tally, summary) => tally.add(summary),
   )
@@ -65,9 +74,14 @@ fn tally_chunks(file: io.File, length: Size, chunk_size: Int) -> Tally {
 
 // If the file ends early, this summarizes less than was asked for, and the tally reports the gap.
 fn summarize(machine: Machine, file: io.File, start: Size, size: Size) -> Summary {
+  Summary.of(machine, start, read_chunk(file, start, size))
+}
+
+fn read_chunk(file: io.File, start: Size, size: Size) -> List<u8> {
   var buffer = List.filled(size, u8(0))
   filled = file.read_at(start, edit buffer)
-  Summary.of(machine, start, buffer[..filled])
+  buffer.truncate(filled)
+  buffer
 }
 
 fn print_results(results: Results) {
