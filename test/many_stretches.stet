@@ -1,29 +1,14 @@
 // Times an outlook on 100,000 stretches, which are spread over nearly all the positions there are.
 
-import chunkcount { Bounds, CertainSpan, Machine, Range, Row, Summary, Table, Tally }
+import chunkcount { Bounds, CertainSpan, Machine, Range, Summary, Tally }
+import ./outages { outages }
 
 const stretches = 100_000
 const spacing = 90_000_000_000_000
 const end = stretches * spacing + 4
 
 fn main() -> u8 {
-  machine = Machine(Table {
-    start: "up",
-    counters: ["outages"],
-    spans: ["outage"],
-    rows: [
-      Row {
-        from: "up",
-        on: :one_of("x"),
-        to: "down",
-        actions: [:add("outages", 1), :open("outage")],
-      },
-      Row { from: "up", on: :other, to: "up" },
-      Row { from: "down", on: :one_of("x"), to: "down" },
-      Row { from: "down", on: :other, to: "up", actions: [:close("outage")] },
-    ],
-  })
-
+  machine = Machine(outages())
   is_ok = is_right_and_quick(Tally(machine, end))
     and is_right_and_quick(Tally.starting_in(machine, "down", end))
   if is_ok { 0 } else { 1 }
