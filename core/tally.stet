@@ -1,5 +1,6 @@
 // Gathers the summaries of one stream, in whatever order they arrive.
 
+import cost
 import ./effect { Effect }
 import ./machine { Machine }
 import ./outlook { Outlook }
@@ -153,6 +154,14 @@ pub fn Tally.missing(self) -> List<Range> {
   claim are_in_order_and_apart(result)
 
   @pieces.gaps(@length else @pieces.end())
+}
+
+// Whether the report would be final. It takes no longer for many gaps or a large table.
+pub fn Tally.is_complete(self) -> Bool {
+  claim result == (@report() is :final(_))
+  claim cost.steps() <= 10
+
+  @report() is :final(_)
 }
 
 pub fn Tally.report(self) -> Report {

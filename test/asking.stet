@@ -8,7 +8,7 @@ const chunks = 200_000
 
 fn main() -> u8 {
   (silent, _) = time_chunks(_ => false)
-  (asking, yeses) = time_chunks(tally => tally.report() is :final(_))
+  (asking, yeses) = time_chunks(tally => tally.is_complete())
   Console.print("{chunks} chunks took {silent}, and {asking} when asking after each")
   if yeses != [chunks - 1] { Log.line("only the last chunk should complete the tally") }
   if yeses == [chunks - 1] and asking < silent * 3 + 1s { 0 } else { 1 }
