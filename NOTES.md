@@ -21,6 +21,7 @@ None.
 15. However I cut a stream into days and carry the state over, I get the totals of one pass over all of it by adding the totals before the endings for every day but the last, and the usual totals for the last.
 16. A table that I write as JSON and read back is the same table, and its summaries join with the original's.
 17. Summaries keep their form, and those that an earlier version sent still serve.
+18. A tally says that it's complete exactly when its report is final. Asking changes nothing, and its cost doesn't grow with the number of gaps or the size of the table.
 
 ## Other rules
 - A summary carries no checksum and no stream name, since those are the caller's job.

@@ -118,6 +118,7 @@ A table inside a type of yours that's saved as bytes needs no converting. Its by
 | `Tally.starting_in(machine, state, length)` | The same, for a stream that starts in this state and not in the table's start. The length can be left out here too. |
 | `tally.add(summary)` | Adds a summary, and joins it to its neighbors. It refuses an overlap (even a repeat), a chunk past the end, or another table's summary. |
 | `tally.missing()` | Lists the ranges that haven't arrived. Without a length, those are just the gaps before the furthest chunk. |
+| `tally.is_complete()` | Says whether the report would be final. It changes nothing, and is cheap enough to ask after every chunk. |
 | `tally.report()` | Returns `:final(results)` if the length is known and nothing is missing. Otherwise it returns `:partial`, with what's `missing` and the results `so_far` for the `counted` symbols before the first gap. Those leave out a span that's still open. |
 | `tally.totals_before_endings()` | Returns a final report's totals without anything that the endings add, or none if the report isn't final yet. |
 | `tally.outlook()` | Says what's certain from all that has arrived, including the chunks after a gap. Ask at any time, since it changes nothing. |
@@ -216,6 +217,8 @@ An outlook ignores a gap's size, which can make it looser than it need be. After
 ## Cost
 A summary's size is the states times the counters and spans, however long its chunk is. A tally keeps one for each unbroken range, and adds one in logarithmic time. Making a machine takes time for each row times each counter, which came to 3 s for 65,536 of each, so make it once.
 
+`missing()` takes time and memory for each gap. A report takes them for each counter and span, and a partial one for each gap too, since it lists them. So asking for either after every chunk is quadratic if there are many gaps. Ask `is_complete()` instead, whose cost doesn't grow with the gaps or the table. Adding 200,000 shuffled chunks took 0.4 s with that after each one, and 40 s with a report.
+
 An outlook takes time for each stretch times a summary's size, and for each span times the table's size, however long the chunks and gaps are. It took 15 ms for 100,000 stretches of the table above, and 11 s for a table that opens and closes 65,536 kinds of span.
 
 Starting states share their work once they lead to the same state, so most machines read a chunk about once, at 100 to 200 MB/s on one core when we measured it. States that never meet, such as inside and outside quotes, each cost a reading.
@@ -238,6 +241,7 @@ These hold for every table and stream, and for calls that return, within the lim
 - Naming the table's own start makes the very same tally as naming none.
 - A final report has the totals, longest spans and last state of one pass from the starting state, whatever order the chunks came in. A partial report has those of the symbols before the first gap, without the endings or a span that's still open.
 - A report is final exactly when the length is known and accepted chunks cover all of it.
+- A tally says that it's complete exactly when its report is final, and that takes at most a fixed number of steps, whatever the gaps and the table.
 - There are totals before the endings exactly when the report is final, and they're just what the rows add in one pass from the starting state.
 - However a stream is cut into days, carrying the state over from the table's start and adding the days up as above gives the totals of one pass over all of it.
 - A span in a report never runs backward, or past the symbols that were counted, even if a summary was altered.
@@ -264,7 +268,7 @@ To read the definitions, see core/meaning.stet for one pass, `longest_span` in c
 ## What's only tested or checked
 - That the proofs' definitions say what this page does. Random tables, starting states, streams, cuts and orders are compared with a separate plain pass, beside examples that were worked out by hand.
 - That an outlook's bounds and ranges are no wider than this page says, that its certain sizes are no smaller, and that the earliest stretch wins a tie. Outlooks on random tables are compared with a separate plain one.
-- An outlook's speed, on 100,000 stretches.
+- An outlook's speed, on 100,000 stretches, and that of asking whether a tally is complete after each of 200,000 chunks.
 - The wording of each error.
 - That `one_of` is a list of numbers in JSON, and that every string there is refused.
 - That a table's hash is the one that earlier versions gave it, and that a summary from one of them still reads, and serves for an outlook and for a tally that names its starting state.

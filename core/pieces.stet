@@ -8,7 +8,12 @@ import ./refusal { Refusal }
 import ./stretch { Stretch, are_stretches, ranges_of }
 import ./summary { Summary }
 
-internal type Pieces { internal readonly signature: Signature, by_start: SortedMap<Int, Summary> }
+internal type Pieces {
+  internal readonly signature: Signature,
+  by_start: SortedMap<Int, Summary>,
+  // Where the piece at position 0 ends, or 0 if there's none. It's kept here to save a search.
+  internal readonly prefix_end: Position,
+}
   claim @by_start.is_valid()
   claim every piece in @by_start.entries() {
     piece.key == piece.value.range.start
@@ -21,6 +26,10 @@ internal type Pieces { internal readonly signature: Signature, by_start: SortedM
       if left.key < right.key { left.value.range.end < right.key }
     }
   }
+  claim every piece in @by_start.entries() {
+    if piece.key == 0 { piece.value.range.end == @prefix_end }
+  }
+  claim @prefix_end == 0 or any piece in @by_start.entries() { piece.key == 0 }
 
 internal spec fn Pieces.covers(self, at: Position) -> Bool {
   any piece in @by_start.entries() { piece.value.range.has(at) }
@@ -44,7 +53,7 @@ internal spec fn Pieces.is_last_overlap(self, chunk: Range, both: Range) -> Bool
 }
 
 internal fn Pieces.new(signature: Signature) -> Pieces {
-  Pieces { signature, by_start: SortedMap.new() }
+  Pieces { signature, by_start: SortedMap.new(), prefix_end: 0 }
 }
 
 // Adds a summary, and joins it to the pieces on either side.
@@ -79,6 +88,7 @@ internal fn Pieces.add(edit self, summary: Summary) fails Refusal {
   }
 
   if @by_start.remove(summary.range.end) is some(right) { joined = joined.then(right) }
+  if joined.range.start == 0 { @prefix_end = joined.range.end }
   _ = @by_start.put(joined.range.start, joined)
 }
 
@@ -97,7 +107,7 @@ fn Pieces.last_before(self, at: Position) -> read Summary? {
 
 // The summary of all that comes before the first gap, unless the stream starts with one.
 internal fn Pieces.prefix(self) -> read Summary? {
-  claim not @covers(result?.range.end else 0)
+  claim (result?.range.end else 0) == @prefix_end and not @covers(@prefix_end)
   claim if result is some(first) {
     first.range.start == 0 and any piece in @by_start.entries() { piece.value == first }
   }

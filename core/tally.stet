@@ -158,13 +158,18 @@ pub fn Tally.missing(self) -> List<Range> {
 
 // Whether the report would be final. It takes no longer for many gaps or a large table.
 pub fn Tally.is_complete(self) -> Bool {
-  claim result == (@report() is :final(_))
+  claim result
+    == (@length is some(length) and every at: Position {
+      if at < length { @covers(at) }
+    })
+
   claim cost.steps() <= 10
 
-  @report() is :final(_)
+  @length == @pieces.prefix_end
 }
 
 pub fn Tally.report(self) -> Report {
+  claim (result is :final(_)) == @is_complete()
   claim (result is :final(_))
     == (@length is some(length) and every at: Position {
       if at < length { @covers(at) }
@@ -196,8 +201,8 @@ pub fn Tally.report(self) -> Report {
     :partial(partial) => spans_lie_within(partial.so_far, partial.counted)
   }
 
-  (counted, effect) = @before_first_gap()
-  if @length == counted {
+  (counted, effect) = (@pieces.prefix_end, @effect_so_far())
+  if @is_complete() {
     return :final(Results.at_end(@machine, @origin, effect, counted))
   }
 
@@ -217,16 +222,15 @@ pub fn Tally.totals_before_endings(self) -> Map<Text, i128>? {
     }
   }
 
-  (counted, effect) = @before_first_gap()
-  if @length != counted { return none }
-  named(@machine.counters, effect.counts)
+  if not @is_complete() { return none }
+  named(@machine.counters, @effect_so_far().counts)
 }
 
-// How many symbols come before the first gap, and their effect from the starting state.
-fn Tally.before_first_gap(self) -> (Position, Effect) {
+// The effect of the symbols before the first gap, from the starting state.
+fn Tally.effect_so_far(self) -> Effect {
   match @pieces.prefix() {
-    some(prefix) => (prefix.range.end, prefix.effects[@origin])
-    none => (0, Effect.of(@machine, @origin, 0, []))
+    some(prefix) => prefix.effects[@origin]
+    none => Effect.of(@machine, @origin, 0, [])
   }
 }
 

@@ -108,6 +108,28 @@ test "nothing is final until the length is known" {
   expect tally.report() is :final(_)
 }
 
+test "a tally is complete once it has its length and every symbol, and stays so" {
+  machine = Machine(samples.outages())
+  var tally = Tally(machine)
+  expect not tally.is_complete()
+  tally.add(Summary.of(machine, 2, "x."))
+  expect not tally.is_complete()
+  tally.add(Summary.of(machine, 0, ".x"))
+  expect not tally.is_complete()
+  tally.set_length(4)
+  expect tally.is_complete()
+  expect tally.add(Summary.of(machine, 2, "x.")) fails :overlap(_)
+  expect tally.is_complete()
+}
+
+test "a tally with a gap isn't complete, and a new one of length 0 is" {
+  machine = Machine(samples.outages())
+  var tally = Tally(machine, 4)
+  tally.add(Summary.of(machine, each(2, 0), "x."))
+  expect not tally.is_complete()
+  expect Tally(machine, 0).is_complete()
+}
+
 test "an ending runs once, and only when the stream is complete" {
   machine = Machine(samples.quotes())
   var tally = Tally(machine)

@@ -226,6 +226,16 @@ fn watch_arrivals<E>(edit rng: Rng, source: Table, stream: [u8], check: fn(Tally
   }
 }
 
+test "a tally is complete exactly when its report is final" (seed: u64) {
+  var rng = random.new(seed)
+  source = any_table(edit rng)
+  stream = any_stream(edit rng)
+  watch_arrivals(edit rng, source, stream, (tally, has_arrived) => {
+    expect tally.is_complete() == (tally.report() is :final(_))
+    expect tally.is_complete() == (tally.length is not none and not has_arrived.has(false))
+  })
+}
+
 test "the totals before the endings are the plain pass's, once the report is final" (seed: u64) {
   var rng = random.new(seed)
   source = any_table(edit rng)
