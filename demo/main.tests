@@ -103,3 +103,19 @@ test "any file counts as what follows its mark, with other high bytes as letters
 
   expect_demo(contents, printed(results.totals.values(), longest))
 }
+
+const refused_as_utf16 = CommandResult {
+  exit_code: 1,
+  stderr: "the file is in UTF-16, so save it as UTF-8 first\n",
+}
+
+test "a file in UTF-16 of either byte order is refused" with scenarios {
+  units = [u16(0xfeff)] + "id,note\r\n1,\"a,b\"\r\n".bytes.map(byte => u16(byte))
+  var little = List<u8>(), big = List<u8>()
+  for unit in units {
+    little.put_le16(unit)
+    big.put_be16(unit)
+  }
+
+  expect_demo(each(little, big), refused_as_utf16)
+}
