@@ -85,17 +85,35 @@ test "a mark anywhere else, or part of one, is ordinary text" with scenarios {
 }
 
 // Files are drawn from these, so that they often have marks and parts of them.
-const pieces: List<List<u8>> = [mark, [0xef], [0xbb], [0xbf], ['"'], [','], ['\n'], ['a']]
+const pieces: List<List<u8>> = [
+  mark,
+  [0xef],
+  [0xbb],
+  [0xbf],
+  [0xff],
+  [0xfe],
+  [0],
+  [';'],
+  ['"'],
+  [','],
+  ['\n'],
+  ['a'],
+]
 
 type Piece = Int where 0 <= it < pieces.size
 
-test "any file counts as what follows its mark, with other high bytes as letters" (
-  drawn: List<Piece>,
-) with scenarios {
-  contents = concat([mark[..each(0..=3)], drawn.flat_map(piece => pieces[piece])])
+test "any file is refused as UTF-16, or counts as what follows its mark" (drawn: List<Piece>)
+    with scenarios {
+  head: List<u8> = each([], [0xef], [0xef, 0xbb], mark, [0xff], [0xfe], [0xff, 0xfe], [0xfe, 0xff])
+  contents = head + drawn.flat_map(piece => pieces[piece])
+  if contents is [0xff, 0xfe, ..] | [0xfe, 0xff, ..] {
+    return expect_demo(contents, refused_as_utf16)
+  }
+
+  // Any byte that isn't CSV's own counts as a letter does.
   text = contents.strip_prefix(mark) else contents[..]
   skipped = contents.size - text.size
-  results = results_of(text.map(byte => if byte < 128 { byte } else { 'a' }))
+  results = results_of(text.map(byte => if byte is '"' | ',' | '\n' { byte } else { 'a' }))
   longest = results.longest["record"].map(record => Range {
     start: skipped + record.start,
     end: skipped + record.end,
@@ -118,4 +136,8 @@ test "a file in UTF-16 of either byte order is refused" with scenarios {
   }
 
   expect_demo(each(little, big), refused_as_utf16)
+}
+
+test "half of UTF-16's mark is ordinary text" with scenarios {
+  expect_demo([each(0xff, 0xfe)], printed([1, 1, 0], Range { start: 0, end: 1 }))
 }
