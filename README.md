@@ -52,7 +52,9 @@ demo/main.stet counts a CSV file's records on several cores, though its quoted f
     printf 'id,note\n1,"two\nlines"\n' > tmp/notes.csv
     tmp/demo tmp/notes.csv 4    # in chunks of 4 bytes
 
-A byte order mark (EF BB BF) at the very start of the file belongs to no record, though positions still count from the file's first byte. Anywhere else it's ordinary text, and so is part of one.
+The demo needs commas between fields, and an encoding such as UTF-8. It refuses a file that begins with UTF-16's mark, FF FE or FE FF, and exits with 1. It makes no other guess, so it miscounts a file with another separator, or one in UTF-16 that has no mark.
+
+UTF-8's byte order mark (EF BB BF) at the very start of the file belongs to no record, though positions still count from the file's first byte. Anywhere else it's ordinary text, and so is part of one.
 
 ## Tables
 A symbol is a byte. For other items, map each to a symbol first, as in `checks.map(check => u8(check.failed))`. A position counts symbols from 0, and a range leaves out its end.

@@ -8,6 +8,13 @@ import io
 const default_chunk_size = 1 << 20
 const utf8_mark: List<u8> = [0xef, 0xbb, 0xbf]
 
+// The table reads bytes, so it would take half of each of UTF-16's characters for text.
+type Utf16File {}
+
+Utf16File is Shown {
+  fn text(self) -> LogLine { "the file is in UTF-16, so save it as UTF-8 first" }
+}
+
 fn csv_table() -> Table {
   begin: List<Action> = [:add("records", 1), :add("fields", 1), :open("record")]
   next_field: List<Action> = [:add("fields", 1)]
@@ -49,9 +56,12 @@ fn tally_file(path: Path, chunk_size: Int) -> Tally {
 fn tally_chunks(file: io.File, length: Size, chunk_size: Int) -> Tally {
   require chunk_size > 0
 
+  head = read_chunk(file, 0, min(utf8_mark.size, length))
+  if head is [0xff, 0xfe, ..] | [0xfe, 0xff, ..] { fail Utf16File {} }
+
   machine = Machine(csv_table())
   var begun = Tally(machine, length), first: Size = 0
-  if read_chunk(file, 0, min(utf8_mark.size, length)) == utf8_mark {
+  if head == utf8_mark {
     // Blank lines stand in for the mark, since they too take up positions and are in no record.
     begun.add(Summary.of(machine, 0, "\n".repeat(utf8_mark.size)))
     first = utf8_mark.size

@@ -124,7 +124,7 @@ test "any file is refused as UTF-16, or counts as what follows its mark" (drawn:
 
 const refused_as_utf16 = CommandResult {
   exit_code: 1,
-  stderr: "the file is in UTF-16, so save it as UTF-8 first\n",
+  stderr: "error: the file is in UTF-16, so save it as UTF-8 first\n",
 }
 
 test "a file in UTF-16 of either byte order is refused" with scenarios {

@@ -43,6 +43,18 @@ for chunk_size in 1 7 4096 1000000; do check $chunk_size; done
 write_sample 900
 check
 
+# With a byte order mark in front, the totals are the same. With UTF-16's, there are none.
+{ printf '\357\273\277'; cat "$work/sample.csv"; } > "$work/marked.csv"
+"$work/demo" "$work/marked.csv" > "$work/actual"
+test "$(head -n 3 "$work/actual")" = "$(head -n 3 "$work/expected")"
+
+{ printf '\377\376'; cat "$work/sample.csv"; } > "$work/marked.csv"
+status=0
+"$work/demo" "$work/marked.csv" > "$work/actual" 2> "$work/errors" || status=$?
+diff /dev/null "$work/actual"
+grep -q UTF-16 "$work/errors"
+test $status = 1
+
 : > "$work/sample.csv"
 printf 'records: 0\nfields: 0\nunclosed quotes: 0\n' > "$work/expected"
 check
