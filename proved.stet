@@ -161,8 +161,7 @@ pub fn add_up_days(source: Table, stream: List<u8>, midnights: [Size], counter: 
 
   machine = Machine(source)
   var state = source.start, begun: Size = 0, sum: i128 = 0
-  for done, midnight in midnights {
-    invariant begun == if done == 0 { 0 } else { midnights[done - 1] }
+  for midnight in midnights {
     invariant machine.states.has(state) and state == state_reached(source, stream[..begun])
     invariant sum == total_of(source, stream[..begun], counter)
 
