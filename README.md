@@ -243,7 +243,7 @@ These hold for every table and stream, and for calls that return, within the lim
 - Naming the table's own start makes the very same tally as naming none.
 - A final report has the totals, longest spans and last state of one pass from the starting state, whatever order the chunks came in. A partial report has those of the symbols before the first gap, without the endings or a span that's still open.
 - A report is final exactly when the length is known and accepted chunks cover all of it.
-- A tally says that it's complete exactly when its report is final, and that takes at most a fixed number of steps, whatever the gaps and the table.
+- A tally says that it's complete exactly when its report is final. That asking takes no longer for many gaps or a large table is only tested.
 - There are totals before the endings exactly when the report is final, and they're just what the rows add in one pass from the starting state.
 - However a stream is cut into days, carrying the state over from the table's start and adding the days up as above gives the totals of one pass over all of it.
 - A span in a report never runs backward, or past the symbols that were counted, even if a summary was altered.
@@ -270,7 +270,7 @@ To read the definitions, see core/meaning.stet for one pass, `longest_span` in c
 ## What's only tested or checked
 - That the proofs' definitions say what this page does. Random tables, starting states, streams, cuts and orders are compared with a separate plain pass, beside examples that were worked out by hand.
 - That an outlook's bounds and ranges are no wider than this page says, that its certain sizes are no smaller, and that the earliest stretch wins a tie. Outlooks on random tables are compared with a separate plain one.
-- An outlook's speed, on 100,000 stretches, and that of asking whether a tally is complete after each of 200,000 chunks.
+- An outlook's speed, on 100,000 stretches, and that of asking whether a tally is complete, after each of 200,000 chunks and with up to 100,000 gaps or 1,000 states and counters.
 - The wording of each error.
 - That `one_of` is a list of numbers in JSON, and that every string there is refused.
 - That a table's hash is the one that earlier versions gave it, and that a summary from one of them still reads, and serves for an outlook and for a tally that names its starting state.

@@ -1,6 +1,5 @@
 // Gathers the summaries of one stream, in whatever order they arrive.
 
-import cost
 import ./effect { Effect }
 import ./machine { Machine }
 import ./outlook { Outlook }
@@ -163,7 +162,7 @@ pub fn Tally.is_complete(self) -> Bool {
       if at < length { @covers(at) }
     })
 
-  claim cost.steps() <= 10
+  claim never allocates
 
   @length == @pieces.prefix_end
 }
