@@ -2,7 +2,7 @@
 
 import chunkcount { Machine, Row, Summary, Tally }
 import random
-import ./outages { outages }
+import ../tests/samples { outages }
 
 const chunks = 200_000
 

@@ -1,7 +1,7 @@
 // Times an outlook on 100,000 stretches, which are spread over nearly all the positions there are.
 
 import chunkcount { Bounds, CertainSpan, Machine, Range, Summary, Tally }
-import ./outages { outages }
+import ../tests/samples { outages }
 
 const stretches = 100_000
 const spacing = 90_000_000_000_000

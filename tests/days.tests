@@ -1,21 +1,7 @@
 // Adds up days that carry their state over, as README.md says to.
 
-import chunkcount { Bounds, Ending, Machine, Results, Row, Summary, Table, Tally }
-
-// Counts a word at the space after it, and the last one in an ending.
-fn words() -> Table {
-  Table {
-    start: "gap",
-    counters: ["words"],
-    rows: [
-      Row { from: "gap", on: :one_of(" "), to: "gap" },
-      Row { from: "gap", on: :other, to: "word" },
-      Row { from: "word", on: :one_of(" "), to: "gap", actions: [:add("words", 1)] },
-      Row { from: "word", on: :other, to: "word" },
-    ],
-    endings: [Ending { state: "word", actions: [:add("words", 1)] }],
-  }
-}
+import chunkcount { Bounds, Ending, Machine, Results, Summary, Table, Tally }
+import ./samples { word_ends }
 
 fn final_results(tally: Tally) -> Results {
   :final(results) = tally.report() else panic("nothing is missing")
@@ -42,7 +28,7 @@ fn words_before_endings(tally: Tally) -> i128 {
 }
 
 test "a word that crosses midnight is counted once" {
-  days = carried(words(), ["hel", "", "lo ", "you"])
+  days = carried(word_ends(), ["hel", "", "lo ", "you"])
   totals = days.map(day => final_results(day).totals["words"])
   before_endings = days.map(words_before_endings)
   expect totals == [1, 1, 1, 1] and before_endings == [0, 0, 1, 0]
@@ -50,7 +36,7 @@ test "a word that crosses midnight is counted once" {
 }
 
 test "a total before the endings leaves out every one of them" {
-  var source = words()
+  var source = word_ends()
   source.endings.push(Ending { state: "word", actions: [:add("words", -5)] })
   tally = carried(source, ["a b c"])[0]
   expect words_before_endings(tally) == 2
@@ -59,7 +45,7 @@ test "a total before the endings leaves out every one of them" {
 }
 
 test "a total before the endings can be larger than an Int" {
-  var source = words()
+  var source = word_ends()
   source.rows[2].actions = [:add("words", Int.max_value())]
   expect words_before_endings(carried(source, ["a b c"])[0]) == 2 * i128(Int.max_value())
 }

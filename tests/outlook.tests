@@ -1,8 +1,8 @@
 // Outlooks that were worked out by hand. In a picture, "?" is a symbol that hasn't arrived.
 
 import chunkcount { Bounds, Ending, Machine, Range, Row, Summary, Table, Tally }
-import ./pictures { add_picture, balance, described, quotes }
-import ./samples { outages }
+import ./pictures { add_picture, described }
+import ./samples { balance, outages, q_quotes }
 
 fn tally_of(source: Table, picture: Str, has_length: Bool = true) -> Tally {
   var tally = Tally(Machine(source))
@@ -51,7 +51,7 @@ test "the earliest span wins a tie in a reading, also against one that's still o
 
 test "a stretch offers nothing if any of its readings has no span" {
   expect outlook_of(outages(), "?..") == "2 arrived, outages 0 to 0, no outage"
-  expect outlook_of(quotes(), "?aaq?") == "3 arrived, quotes 0 to 1, unclosed 0 to 0, no quote"
+  expect outlook_of(q_quotes(), "?aaq?") == "3 arrived, quotes 0 to 1, unclosed 0 to 0, no quote"
 }
 
 test "an outlook is empty until something arrives" {
@@ -60,16 +60,16 @@ test "an outlook is empty until something arrives" {
 }
 
 test "each reading runs its own ending, if the stretch reaches the known end" {
-  expect outlook_of(quotes(), "??aqaaaqaq")
+  expect outlook_of(q_quotes(), "??aqaaaqaq")
     == "8 arrived, quotes 1 to 2, unclosed 0 to 1, quote 3 within 3..10"
-  expect outlook_of(quotes(), "??aqaaaqaq", has_length: false)
+  expect outlook_of(q_quotes(), "??aqaaaqaq", has_length: false)
     == "8 arrived, quotes 1 to 2, unclosed 0 to 0, quote 3 within 3..10"
-  expect outlook_of(quotes(), "??aqaaaqaq?")
+  expect outlook_of(q_quotes(), "??aqaaaqaq?")
     == "8 arrived, quotes 1 to 2, unclosed 0 to 0, quote 3 within 3..10"
 }
 
 test "an open span doesn't count if it may be discarded" {
-  expect outlook_of(quotes(), "qaaaa", has_length: false)
+  expect outlook_of(q_quotes(), "qaaaa", has_length: false)
     == "5 arrived, quotes 0 to 0, unclosed 0 to 0, no quote"
 }
 

@@ -1,8 +1,8 @@
 // Tallies that name the state that their stream starts in, worked out by hand.
 
 import chunkcount { Machine, Range, Results, Row, Summary, Table, Tally }
-import ./pictures { add_picture, balance, described, quotes }
-import ./samples { outages }
+import ./pictures { add_picture, described }
+import ./samples { balance, outages, q_quotes }
 
 fn tally_from(state: Str?, source: Table, picture: Str) -> Tally {
   var tally = match state {
@@ -60,13 +60,13 @@ test "a report that has counted nothing gives the named state" {
 }
 
 test "no span is open at the start, so the first quote mark closes none" {
-  results = final_results(tally_from("in", quotes(), "aqaqaaq"))
+  results = final_results(tally_from("in", q_quotes(), "aqaqaaq"))
   expect results.totals["quotes"] == 2 and results.totals["unclosed"] == 0
   expect results.longest["quote"] == Range { start: 3, end: 7 } and results.state == "out"
 }
 
 test "an empty stream runs the named state's ending" {
-  tally = tally_from("in", quotes(), "")
+  tally = tally_from("in", q_quotes(), "")
   results = final_results(tally)
   expect results.totals["quotes"] == 0 and results.totals["unclosed"] == 1
   expect results.longest["quote"] is none and results.state == "in"
