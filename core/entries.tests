@@ -13,7 +13,7 @@ fn row(from: Str, to: Str, actions: List<Action> = []) -> Row {
   Row { from, on: :other, to, actions }
 }
 
-fn with_rows(rows: List<Row>) -> Table { Table { start: "a", spans: ["x", "y"], rows } }
+fn two_span_table(rows: List<Row>) -> Table { Table { start: "a", spans: ["x", "y"], rows } }
 
 test "a state is only entered with the span as some symbols leave it" {
   expect entries(samples.words(), 0) == ["gap", "word("]
@@ -21,16 +21,16 @@ test "a state is only entered with the span as some symbols leave it" {
 }
 
 test "the start is only entered if something leads back to it" {
-  expect entries(with_rows([row("a", "b"), row("b", "b")]), none) == ["b"]
-  expect entries(with_rows([row("a", "b"), row("b", "a")]), none) == ["a", "b"]
+  expect entries(two_span_table([row("a", "b"), row("b", "b")]), none) == ["b"]
+  expect entries(two_span_table([row("a", "b"), row("b", "a")]), none) == ["a", "b"]
 }
 
 test "a state that nothing leads to is left out" {
-  expect entries(with_rows([row("b", "a", [:open("x")]), row("a", "a")]), 0) == ["a"]
+  expect entries(two_span_table([row("b", "a", [:open("x")]), row("a", "a")]), 0) == ["a"]
 }
 
 test "only what the stream's own origin leads to is entered" {
-  source = with_rows([row("a", "b"), row("b", "b"), row("c", "d"), row("d", "d")])
+  source = two_span_table([row("a", "b"), row("b", "b"), row("c", "d"), row("d", "d")])
   expect entries(source, none) == ["b"]
   expect entries(source, none, origin: 2) == ["d"]
 }
@@ -40,18 +40,18 @@ test "no span is open at the origin, even if the table's start only leads there 
 }
 
 test "each kind of span is followed by itself" {
-  source = with_rows([row("a", "b"), row("b", "c", [:open("x")]), row("c", "b")])
+  source = two_span_table([row("a", "b"), row("b", "c", [:open("x")]), row("c", "b")])
   expect entries(source, 0) == ["b", "b(", "c("]
   expect entries(source, 1) == ["b", "c"]
   expect entries(source, none) == ["b", "c"]
 }
 
 test "the last thing that happens to a span decides whether it's open" {
-  expect entries(with_rows([row("a", "a", [:open("x"), :discard("x")])]), 0) == ["a"]
-  expect entries(with_rows([row("a", "a", [:open_after("x"), :close("x")])]), 0) == ["a("]
+  expect entries(two_span_table([row("a", "a", [:open("x"), :discard("x")])]), 0) == ["a"]
+  expect entries(two_span_table([row("a", "a", [:open_after("x"), :close("x")])]), 0) == ["a("]
 }
 
 test "a row is followed even if it has only the first or the last symbol" {
   rare = Row { ..row("a", "b"), on: :one_of([each(0, 255)]) }
-  expect entries(with_rows([rare, row("a", "a"), row("b", "b")]), none) == ["a", "b"]
+  expect entries(two_span_table([rare, row("a", "a"), row("b", "b")]), none) == ["a", "b"]
 }

@@ -1,108 +1,103 @@
 import ../tests/samples
+import ../tests/tallies { Stream, empty_tally, final_results, partial_report, whole_tally }
 
-const text = "one three a seventeen"
-
-fn words(length: Position? = none) -> Tally { Tally(Machine(samples.words()), length) }
-
-fn chunk(start: Size, end: Size) -> Summary {
-  Summary.of(Machine(samples.words()), start, text[start..end])
-}
+const sentence = Stream { source: samples.words(), text: "one three a seventeen" }
 
 test "the missing ranges shrink as chunks arrive" {
-  var tally = words(21)
+  var tally = empty_tally(samples.words(), 21)
   expect "{tally.missing()}" == "[0..21]"
-  tally.add(chunk(5, 8))
-  tally.add(chunk(12, 15))
+  tally.add(sentence.chunk(5, 8))
+  tally.add(sentence.chunk(12, 15))
   expect "{tally.missing()}" == "[0..5, 8..12, 15..21]"
-  tally.add(chunk(8, 12))
-  tally.add(chunk(15, 21))
+  tally.add(sentence.chunk(8, 12))
+  tally.add(sentence.chunk(15, 21))
   expect "{tally.missing()}" == "[0..5]"
-  tally.add(chunk(0, 5))
+  tally.add(sentence.chunk(0, 5))
   expect tally.missing().is_empty()
 }
 
 test "a chunk is refused just when it shares a symbol with an earlier one" {
-  var tally = words(21)
-  tally.add(chunk(2, 4))
-  tally.add(chunk(6, 8))
+  var tally = empty_tally(samples.words(), 21)
+  tally.add(sentence.chunk(2, 4))
+  tally.add(sentence.chunk(6, 8))
   start = each(0..10)
   end = each(start + 1..=10)
   if [2, 3, 6, 7].any(taken => start <= taken < end) {
-    expect tally.add(chunk(start, end)) fails :overlap(_)
+    expect tally.add(sentence.chunk(start, end)) fails :overlap(_)
     expect "{tally.missing()}" == "[0..2, 4..6, 8..21]"
   } else {
-    tally.add(chunk(start, end))
+    tally.add(sentence.chunk(start, end))
   }
 }
 
 test "an overlap names the last part of the chunk that had already arrived" {
-  var tally = words(21)
-  tally.add(chunk(2, 4))
-  tally.add(chunk(6, 8))
-  tally.add(chunk(8, 10))
-  expect tally.add(chunk(0, 12)) fails :overlap(Range { start: 6, end: 10 })
-  expect tally.add(chunk(3, 6)) fails :overlap(Range { start: 3, end: 4 })
-  expect tally.add(chunk(7, 9)) fails :overlap(Range { start: 7, end: 9 })
+  var tally = empty_tally(samples.words(), 21)
+  tally.add(sentence.chunk(2, 4))
+  tally.add(sentence.chunk(6, 8))
+  tally.add(sentence.chunk(8, 10))
+  expect tally.add(sentence.chunk(0, 12)) fails :overlap(Range { start: 6, end: 10 })
+  expect tally.add(sentence.chunk(3, 6)) fails :overlap(Range { start: 3, end: 4 })
+  expect tally.add(sentence.chunk(7, 9)) fails :overlap(Range { start: 7, end: 9 })
 }
 
 test "of several reasons, another table comes first, then the length, and then an overlap" {
-  var tally = words(10)
-  tally.add(chunk(6, 10))
+  var tally = empty_tally(samples.words(), 10)
+  tally.add(sentence.chunk(6, 10))
   expect tally.add(Summary.of(Machine(samples.quotes()), 8, "abc")) fails :other_machine
-  expect tally.add(chunk(8, 11)) fails :past_end(10)
+  expect tally.add(sentence.chunk(8, 11)) fails :past_end(10)
   expect tally.set_length(7) fails :other_length(10)
 }
 
 test "a chunk can't reach past the end, whichever is given first" {
-  var early = words(10)
-  expect early.add(chunk(8, 11)) fails :past_end(10)
+  var early = empty_tally(samples.words(), 10)
+  expect early.add(sentence.chunk(8, 11)) fails :past_end(10)
 
-  var late = words()
-  late.add(chunk(8, 11))
+  var late = empty_tally(samples.words())
+  late.add(sentence.chunk(8, 11))
   expect late.set_length(10) fails :past_end(10)
   expect late.length is none and "{late.missing()}" == "[0..8]"
 }
 
 test "the length can be repeated, but not changed" {
-  var tally = words(10)
+  var tally = empty_tally(samples.words(), 10)
   tally.set_length(10)
   expect tally.set_length(each(9, 11)) fails :other_length(10)
 }
 
 test "an empty chunk is accepted anywhere" {
-  var tally = words(10)
-  tally.add(chunk(2, 6))
+  var tally = empty_tally(samples.words(), 10)
+  tally.add(sentence.chunk(2, 6))
   at = each(0..=12)
-  tally.add(chunk(at, at))
+  tally.add(sentence.chunk(at, at))
   expect "{tally.missing()}" == "[0..2, 6..10]"
 }
 
 test "another table's summary is refused" {
   var tally = Tally(Machine(samples.quotes()))
-  expect tally.add(chunk(0, 3)) fails :other_machine
+  expect tally.add(sentence.chunk(0, 3)) fails :other_machine
 }
 
 test "a report counts up to the first gap, and is final once there's none" {
-  var tally = words(21)
-  tally.add(chunk(14, 21))
+  var tally = empty_tally(samples.words(), 21)
+  tally.add(sentence.chunk(14, 21))
   expect tally.report() is :partial(nothing) and nothing.so_far.totals["words"] == 0
 
-  tally.add(chunk(0, 8))
-  :partial(partial) = tally.report() else panic("8..14 is missing")
+  tally.add(sentence.chunk(0, 8))
+  partial = partial_report(tally)
   expect partial.counted == 8 and "{partial.missing}" == "[8..14]"
   expect partial.so_far.totals["words"] == 2
   expect partial.so_far.longest["word"] == Range { start: 0, end: 3 }
 
-  tally.add(chunk(8, 14))
-  :final(results) = tally.report() else panic("nothing is missing")
+  tally.add(sentence.chunk(8, 14))
+  results = final_results(tally)
   expect results.totals["words"] == 4 and results.state == "word"
   expect results.longest["word"] == Range { start: 12, end: 21 }
 }
 
 test "nothing is final until the length is known" {
-  var tally = words()
+  var tally = empty_tally(samples.words())
   length = each(0, 21)
-  tally.add(chunk(0, length))
+  tally.add(sentence.chunk(0, length))
   expect tally.report() is :partial(_)
   tally.set_length(length)
   expect tally.report() is :final(_)
@@ -138,7 +133,7 @@ test "an ending runs once, and only when the stream is complete" {
 
   tally.set_length(17)
   for _ in 0..2 {
-    :final(results) = tally.report() else panic("nothing is missing")
+    results = final_results(tally)
     expect results.totals["quotes"] == 1 and results.totals["unclosed"] == 1
     expect results.longest["quote"] == Range { start: 1, end: 2 }
   }
@@ -147,10 +142,7 @@ test "an ending runs once, and only when the stream is complete" {
 test "a total can be larger than an Int" {
   var heavy = samples.words()
   heavy.rows[1].actions = [:add("words", Int.max_value())]
-  machine = Machine(heavy)
-  var tally = Tally(machine, text.size)
-  tally.add(Summary.of(machine, 0, text))
-  :final(results) = tally.report() else panic("nothing is missing")
+  results = final_results(whole_tally(heavy, sentence.text))
   expect results.totals["words"] == 4 * i128(Int.max_value())
   expect results.longest["word"] is none
 }

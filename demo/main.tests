@@ -2,16 +2,11 @@ import chunkcount { Range }
 import system { FakeDisk }
 import tasks
 import server/scenarios { CommandResult, run_command }
+import ../tests/tallies { final_results, whole_tally }
 
 const mark: List<u8> = [0xef, 0xbb, 0xbf]
 
-fn results_of(text: [u8]) -> Results {
-  machine = Machine(csv_table())
-  var tally = Tally(machine, text.size)
-  tally.add(Summary.of(machine, 0, text))
-  :final(results) = tally.report() else panic("nothing is missing")
-  results
-}
+fn results_of(text: [u8]) -> Results { final_results(whole_tally(csv_table(), text)) }
 
 // The numbers of records, fields and unclosed quotes.
 fn totals_of(text: Str) -> List<i128> { results_of(text).totals.values() }

@@ -7,6 +7,7 @@ import chunkcount {
 import random { Rng }
 import ./model { Pass, one_pass }
 import ./outlook_model { plain_outlook }
+import ./tallies { final_results, whole_tally }
 
 fn any_actions(edit rng: Rng) -> List<Action> {
   List.filled_by(rng.below(4), _ => {
@@ -163,7 +164,7 @@ test "days that carry their state on add up to one long pass" (seed: u64) {
   for index, day in days {
     var tally = Tally.starting_in(machine, state, day.size)
     for chunk in any_chunks(edit rng, machine, day) { tally.add(chunk) }
-    :final(results) = tally.report() else panic("nothing is missing")
+    results = final_results(tally)
     before_endings = tally.totals_before_endings() else panic("the report is final")
     added = if index == days.size - 1 { results.totals } else { before_endings }
     for name, total in added { totals[name] += total }
@@ -190,10 +191,7 @@ test "any rows run as they're written, unless one can never match" (sets: List<S
     return
   }
 
-  machine = Machine(source)
-  var tally = Tally(machine, 256)
-  tally.add(Summary.of(machine, 0, every_symbol))
-  expect tally.report() == :final(expected)
+  expect whole_tally(source, every_symbol).report() == :final(expected)
 }
 
 // Nearly every random table discards both of its spans somewhere, and so would never have an open

@@ -1,20 +1,14 @@
 // Adds up days that carry their state over, as README.md says to.
 
-import chunkcount { Bounds, Ending, Machine, Results, Summary, Table, Tally }
+import chunkcount { Bounds, Ending, Table, Tally }
 import ./samples { word_ends }
-
-fn final_results(tally: Tally) -> Results {
-  :final(results) = tally.report() else panic("nothing is missing")
-  results
-}
+import ./tallies { final_results, whole_tally }
 
 // A tally for each day, which starts where the day before ended.
 fn carried(source: Table, days: [Str]) -> List<Tally> {
-  machine = Machine(source)
   var tallies = List<Tally>(), state = source.start
   for day in days {
-    var tally = Tally.starting_in(machine, state, day.size)
-    tally.add(Summary.of(machine, 0, day))
+    tally = whole_tally(source, day, from: state)
     state = final_results(tally).state
     tallies.push(tally)
   }

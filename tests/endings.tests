@@ -1,8 +1,9 @@
 // A state's several endings run as one list of actions.
 
-import chunkcount { Action, Ending, Machine, Range, Results, Summary, Table, Tally }
+import chunkcount { Action, Ending, Machine, Range, Results, Table }
 import ./model { one_pass }
 import ./samples
+import ./tallies { final_results, whole_tally }
 
 const text = "a three"
 
@@ -11,10 +12,7 @@ fn in_word(actions: List<Action>) -> Ending { Ending { state: "word", actions } 
 // Counts the words of the text, which ends in the state "word" with its longest span still open.
 fn results_with(endings: List<Ending>) -> Results {
   source = Table { ..samples.words(), endings }
-  machine = Machine(source)
-  var tally = Tally(machine, text.size)
-  tally.add(Summary.of(machine, 0, text))
-  :final(results) = tally.report() else panic("nothing is missing")
+  results = final_results(whole_tally(source, text))
   expect results == one_pass(source, text, is_whole: true)
   results
 }

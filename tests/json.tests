@@ -3,12 +3,12 @@
 import chunkcount { Machine, Range, Summary, Table, Tally }
 import codec
 import json
-import ./samples
+import ./samples { outages_on }
 
 const letters = "[65,67,71,84]"
 
 // README.md's table, with this JSON for each of its two `one_of`s.
-fn outages_with(first: Str, second: Str) -> Text {
+fn outages_json(first: Str, second: Str) -> Text {
   `{"start":"up","counters":["outages"],"spans":["outage"],"rows":[`
     + `{"from":"up","on":{"one_of":`
     + first
@@ -22,13 +22,6 @@ fn outages_with(first: Str, second: Str) -> Text {
     + `],"endings":[]}`
 }
 
-// The same table in source.
-fn outages_on(symbols: List<u8>) -> Table {
-  var source = samples.outages()
-  for row in [0, 2] { source.rows[row].on = :one_of(symbols) }
-  source
-}
-
 // Reads a table in each of the ways that can say why one is refused.
 fn each_read(text: Str) -> Table {
   match each(0..4) {
@@ -40,13 +33,13 @@ fn each_read(text: Str) -> Table {
 }
 
 fn expect_list_needed(string: Str) {
-  text = outages_with(letters, json.quote(string))
+  text = outages_json(letters, json.quote(string))
   expect json.try_decode<Table>(text) is none
   expect each_read(text) fails error and "{error}" == `"rows[2].on.one_of": must be a list`
 }
 
 test "letters aren't taken for base64" {
-  expect json.decode_strict<Table>(outages_with(`"ACGT"`, `"ACGT"`)) fails json.Error { .. }
+  expect json.decode_strict<Table>(outages_json(`"ACGT"`, `"ACGT"`)) fails json.Error { .. }
 }
 
 test "a string is refused, with an error that says where a list is needed" {
@@ -59,7 +52,7 @@ test "any string is refused, whether or not it's base64" (string: Text) {
 }
 
 test "a list is refused unless each item is a number from 0 to 255" {
-  text = outages_with(letters, each("[256]", "[-1]", "[1.5]", `["A"]`, `["65"]`, "[null]"))
+  text = outages_json(letters, each("[256]", "[-1]", "[1.5]", `["A"]`, `["65"]`, "[null]"))
   expect json.try_decode<Table>(text) is none
   expect each_read(text) fails json.Error { path: "rows[2].on.one_of[0]", .. }
 }
@@ -67,15 +60,14 @@ test "a list is refused unless each item is a number from 0 to 255" {
 test "any symbols are written and read as numbers, in order and with repeats" (symbols: List<u8>) {
   listed = symbols + [255, 0] + symbols
   numbers = "[{listed.map(symbol => "{symbol}").join(",")}]"
-  text = outages_with(numbers, numbers)
+  text = outages_json(numbers, numbers)
   expect json.encode(outages_on(listed)) == text
   expect each_read(text) == outages_on(listed)
 }
 
 test "a table in JSON counts its letters, and takes summaries from the same one in source" {
-  var source = samples.outages()
-  for row in [0, 2] { source.rows[row].on = :one_of("ACGT") }
-  text = outages_with(letters, letters)
+  source = outages_on("ACGT")
+  text = outages_json(letters, letters)
   expect json.encode(source) == text
 
   var tally = Tally(Machine(each_read(text)), 6)

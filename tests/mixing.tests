@@ -7,7 +7,7 @@ import json
 const first_row = Row { from: "a", on: :one_of([1, 2]), to: "b", actions: [:add("x", 1)] }
 const ending = Ending { state: "a", actions: [:add("x", 1)] }
 
-fn with_rows(rows: List<Row>) -> Table {
+fn with_first_rows(rows: List<Row>) -> Table {
   Table {
     start: "a",
     counters: ["x", "y"],
@@ -20,7 +20,7 @@ fn with_rows(rows: List<Row>) -> Table {
 // Every part of a table is all that differs between some two of these. They have the same numbers
 // of states, counters and spans, so only the digest tells them apart.
 fn look_alikes() -> List<Table> {
-  base = with_rows([first_row])
+  base = with_first_rows([first_row])
   second_row = Row { from: "a", on: :one_of([2, 3]), to: "a" }
   opening = Ending { state: "a", actions: [:open("x")] }
   discarding = Ending { state: "a", actions: [:discard("x")] }
@@ -36,17 +36,17 @@ fn look_alikes() -> List<Table> {
     Table { ..base, endings: [ending, ending] },
     Table { ..base, endings: [opening, discarding] },
     Table { ..base, endings: [discarding, opening] },
-    with_rows([Row { ..first_row, to: "a" }]),
-    with_rows([Row { ..first_row, on: :one_of([1, 3]) }]),
-    with_rows([Row { ..first_row, on: :between(1, 3) }]),
-    with_rows([Row { ..first_row, on: :between(2, 3) }]),
-    with_rows([Row { ..first_row, on: :between(1, 4) }]),
+    with_first_rows([Row { ..first_row, to: "a" }]),
+    with_first_rows([Row { ..first_row, on: :one_of([1, 3]) }]),
+    with_first_rows([Row { ..first_row, on: :between(1, 3) }]),
+    with_first_rows([Row { ..first_row, on: :between(2, 3) }]),
+    with_first_rows([Row { ..first_row, on: :between(1, 4) }]),
     // These two aren't UTF-8, so they could be confused if they were hashed as text.
-    with_rows([Row { ..first_row, on: :one_of([0xfe]) }]),
-    with_rows([Row { ..first_row, on: :one_of([0xff]) }]),
-    with_rows([first_row, second_row]),
-    with_rows([second_row, first_row]),
-    with_rows([first_row, Row { ..second_row, from: "b" }]),
+    with_first_rows([Row { ..first_row, on: :one_of([0xfe]) }]),
+    with_first_rows([Row { ..first_row, on: :one_of([0xff]) }]),
+    with_first_rows([first_row, second_row]),
+    with_first_rows([second_row, first_row]),
+    with_first_rows([first_row, Row { ..second_row, from: "b" }]),
   ]
 
   other_actions: List<List<Action>> = [
@@ -67,7 +67,7 @@ fn look_alikes() -> List<Table> {
   ]
 
   for actions in other_actions {
-    tables.push(with_rows([Row { ..first_row, actions }]))
+    tables.push(with_first_rows([Row { ..first_row, actions }]))
     tables.push(Table { ..base, endings: [Ending { ..ending, actions }] })
   }
 

@@ -1,15 +1,8 @@
 // Outlooks that were worked out by hand. In a picture, "?" is a symbol that hasn't arrived.
 
-import chunkcount { Bounds, Ending, Machine, Range, Row, Summary, Table, Tally }
-import ./pictures { add_picture, described }
+import chunkcount { Bounds, Ending, Range, Row, Summary, Table }
 import ./samples { balance, outages, q_quotes }
-
-fn tally_of(source: Table, picture: Str, has_length: Bool = true) -> Tally {
-  var tally = Tally(Machine(source))
-  if has_length { tally.set_length(picture.size) }
-  add_picture(edit tally, picture)
-  tally
-}
+import ./tallies { described, tally_of }
 
 fn outlook_of(source: Table, picture: Str, has_length: Bool = true) -> Text {
   described(tally_of(source, picture, has_length).outlook())

@@ -75,7 +75,10 @@ pub fn q_quotes() -> Table {
 }
 
 // README.md's table, in which "x" is a failed check.
-pub fn outages() -> Table {
+pub fn outages() -> Table { outages_on("x") }
+
+// The same, with any of these symbols for a failed check.
+pub fn outages_on(failed: [u8]) -> Table {
   Table {
     start: "up",
     counters: ["outages"],
@@ -83,12 +86,12 @@ pub fn outages() -> Table {
     rows: [
       Row {
         from: "up",
-        on: :one_of("x"),
+        on: :one_of(failed),
         to: "down",
         actions: [:add("outages", 1), :open("outage")],
       },
       Row { from: "up", on: :other, to: "up" },
-      Row { from: "down", on: :one_of("x"), to: "down" },
+      Row { from: "down", on: :one_of(failed), to: "down" },
       Row { from: "down", on: :other, to: "up", actions: [:close("outage")] },
     ],
   }

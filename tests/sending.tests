@@ -3,17 +3,15 @@ import chunkcount { Bounds, CertainSpan, Ending, Machine, Range, Row, Summary, T
 import codec
 import json
 import ./samples
+import ./tallies { Stream }
 
-const text = `say "hello there" twice`
-
-fn chunk(start: Size, end: Size) -> Summary {
-  Summary.of(Machine(samples.quotes()), start, text[start..end])
-}
+const quoted = Stream { source: samples.quotes(), text: `say "hello there" twice` }
+const length = quoted.text.size
 
 test "summaries that were sent as bytes or JSON still join" {
-  left = bytes.try_decode<Summary>(bytes.encode(chunk(0, 8))) else panic("it reads back")
-  right = json.decode<Summary>(json.encode(chunk(8, text.size)))
-  expect left.join(right) == chunk(0, text.size)
+  left = bytes.try_decode<Summary>(bytes.encode(quoted.chunk(0, 8))) else panic("it reads back")
+  right = json.decode<Summary>(json.encode(quoted.chunk(8, length)))
+  expect left.join(right) == quoted.chunk(0, length)
 }
 
 // These were written by an earlier version, for the words of "one three a" at position 100.
@@ -88,7 +86,7 @@ test "an outlook takes in a chunk that reaches the last position there is" {
 }
 
 test "a summary that couldn't be joined safely isn't read" {
-  sent = json.encode(chunk(0, 8))
+  sent = json.encode(quoted.chunk(0, 8))
   (good, bad) = each(
     (`"state":1`, `"state":2`),
     (`"start":0`, `"start":9`),
@@ -120,16 +118,16 @@ test "a summary isn't read if a span in it could run backward, or out of its chu
 }
 
 test "a summary with a damaged byte never causes a panic" {
-  sent = bytes.encode(chunk(8, text.size))
-  var started = Tally(Machine(samples.quotes()), text.size)
-  started.add(chunk(0, 8))
+  sent = bytes.encode(quoted.chunk(8, length))
+  var started = Tally(Machine(samples.quotes()), length)
+  started.add(quoted.chunk(0, 8))
   for at in 0..sent.size {
     for byte in 0..256 {
       var damaged = copy sent, tally = copy started
       damaged[at] = u8(byte)
       summary = bytes.try_decode<Summary>(damaged) else continue
       tally.add(summary) catch _ { continue }
-      expect (tally.report() is :final(_)) == (summary.range.size() == text.size - 8)
+      expect (tally.report() is :final(_)) == (summary.range.size() == length - 8)
       expect tally.outlook().arrived == 8 + summary.range.size()
     }
   }

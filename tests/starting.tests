@@ -1,29 +1,14 @@
 // Tallies that name the state that their stream starts in, worked out by hand.
 
-import chunkcount { Machine, Range, Results, Row, Summary, Table, Tally }
-import ./pictures { add_picture, described }
+import chunkcount { Machine, Range, Row, Summary, Tally }
 import ./samples { balance, outages, q_quotes }
-
-fn tally_from(state: Str?, source: Table, picture: Str) -> Tally {
-  var tally = match state {
-    some(name) => Tally.starting_in(Machine(source), name, picture.size)
-    none => Tally(Machine(source), picture.size)
-  }
-
-  add_picture(edit tally, picture)
-  tally
-}
-
-fn final_results(tally: Tally) -> Results {
-  :final(results) = tally.report() else panic("nothing is missing")
-  results
-}
+import ./tallies { add_picture, described, final_results, partial_report, tally_of }
 
 test "an outage that runs past midnight is left to the day that it began" {
-  yesterday = final_results(tally_from(none, outages(), "..xx"))
+  yesterday = final_results(tally_of(outages(), "..xx"))
   expect yesterday.totals["outages"] == 1 and yesterday.state == "down"
 
-  today = final_results(tally_from(yesterday.state, outages(), "xx.x"))
+  today = final_results(tally_of(outages(), "xx.x", from: yesterday.state))
   expect today.totals["outages"] == 1 and today.state == "down"
   expect today.longest["outage"] == Range { start: 3, end: 4 }
 }
@@ -44,8 +29,8 @@ test "the same summaries serve a tally with any starting state" {
 }
 
 test "a partial report and an outlook both start in the named state" {
-  tally = tally_from("down", outages(), "xxx.xx.???")
-  :partial(partial) = tally.report() else panic("7..10 is missing")
+  tally = tally_of(outages(), "xxx.xx.???", from: "down")
+  partial = partial_report(tally)
   expect partial.counted == 7 and "{partial.missing}" == "[7..10]"
   expect partial.so_far.totals["outages"] == 1
   expect partial.so_far.longest["outage"] == Range { start: 4, end: 6 }
@@ -53,20 +38,20 @@ test "a partial report and an outlook both start in the named state" {
 }
 
 test "a report that has counted nothing gives the named state" {
-  tally = tally_from("down", outages(), each("????", "?.x."))
-  :partial(partial) = tally.report() else panic("the first symbol is missing")
+  tally = tally_of(outages(), each("????", "?.x."), from: "down")
+  partial = partial_report(tally)
   expect partial.counted == 0 and partial.so_far.state == "down"
   expect partial.so_far.totals["outages"] == 0 and partial.so_far.longest["outage"] is none
 }
 
 test "no span is open at the start, so the first quote mark closes none" {
-  results = final_results(tally_from("in", q_quotes(), "aqaqaaq"))
+  results = final_results(tally_of(q_quotes(), "aqaqaaq", from: "in"))
   expect results.totals["quotes"] == 2 and results.totals["unclosed"] == 0
   expect results.longest["quote"] == Range { start: 3, end: 7 } and results.state == "out"
 }
 
 test "an empty stream runs the named state's ending" {
-  tally = tally_from("in", q_quotes(), "")
+  tally = tally_of(q_quotes(), "", from: "in")
   results = final_results(tally)
   expect results.totals["quotes"] == 0 and results.totals["unclosed"] == 1
   expect results.longest["quote"] is none and results.state == "in"
@@ -74,10 +59,10 @@ test "an empty stream runs the named state's ending" {
 }
 
 test "what only the table's start adds isn't added from another state" {
-  named = final_results(tally_from("off", balance(), "aata"))
+  named = final_results(tally_of(balance(), "aata", from: "off"))
   expect named.totals["n"] == 0 and named.state == "on"
 
-  unnamed = final_results(tally_from(none, balance(), "aata"))
+  unnamed = final_results(tally_of(balance(), "aata"))
   expect unnamed.totals["n"] == 101 and unnamed.state == "off"
 }
 
@@ -94,7 +79,7 @@ test "the state can be named before the length is known" {
   add_picture(edit tally, "xx.x")
   expect tally.report() is :partial(partial) and partial.so_far.totals["outages"] == 1
   tally.set_length(4)
-  expect tally.report() == tally_from("down", outages(), "xx.x").report()
+  expect tally.report() == tally_of(outages(), "xx.x", from: "down").report()
 }
 
 test "a tally's machine doesn't carry the named state into another tally" {
@@ -103,15 +88,15 @@ test "a tally's machine doesn't carry the named state into another tally" {
 }
 
 test "a run after a gap isn't a certain span if it may have begun before the stream" {
-  expect described(tally_from("down", outages(), "?xx?").outlook())
+  expect described(tally_of(outages(), "?xx?", from: "down").outlook())
     == "2 arrived, outages 0 to 1, no outage"
-  expect described(tally_from("up", outages(), "?xx?").outlook())
+  expect described(tally_of(outages(), "?xx?", from: "up").outlook())
     == "2 arrived, outages 0 to 1, outage 2 within 1..3"
 }
 
 test "after a gap, an outlook allows for just what the named state can lead to" {
   var source = balance()
   source.rows.push(Row { from: "apart", on: :other, to: "apart", actions: [:add("n", 7)] })
-  expect described(tally_from("apart", source, "?aa").outlook()) == "2 arrived, n 14 to 14"
-  expect described(tally_from("off", source, "?aa").outlook()) == "2 arrived, n -2 to 4"
+  expect described(tally_of(source, "?aa", from: "apart").outlook()) == "2 arrived, n 14 to 14"
+  expect described(tally_of(source, "?aa", from: "off").outlook()) == "2 arrived, n -2 to 4"
 }
