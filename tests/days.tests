@@ -1,6 +1,9 @@
 // Adds up days that carry their state over, as README.md says to.
 
-import chunkcount { Bounds, Ending, Table, Tally }
+import chunkcount { Bounds, Ending, Machine, Table, Tally }
+import random
+import ./generators { any_chunks, any_stream, any_table, watch_arrivals }
+import ./model { one_pass }
 import ./samples { word_ends }
 import ./tallies { final_results, whole_tally }
 
@@ -42,4 +45,37 @@ test "a total before the endings can be larger than an Int" {
   var source = word_ends()
   source.rows[2].actions = [:add("words", Int.max_value())]
   expect words_before_endings(carried(source, ["a b c"])[0]) == 2 * i128(Int.max_value())
+}
+
+test "days that carry their state on add up to one long pass" (seed: u64) {
+  var rng = random.new(seed)
+  source = any_table(edit rng)
+  machine = Machine(source)
+  days = List.filled_by(1 + rng.below(4), _ => any_stream(edit rng))
+  var state = source.start, totals = Map.of(source.counters, name => (name, i128(0)))
+  for index, day in days {
+    var tally = Tally.starting_in(machine, state, day.size)
+    for chunk in any_chunks(edit rng, machine, day) { tally.add(chunk) }
+    results = final_results(tally)
+    before_endings = tally.totals_before_endings() else panic("the report is final")
+    added = if index == days.size - 1 { results.totals } else { before_endings }
+    for name, total in added { totals[name] += total }
+    state = results.state
+  }
+
+  whole = one_pass(source, days.flat_map(day => copy day), is_whole: true)
+  expect totals == whole.totals and state == whole.state
+}
+
+test "the totals before the endings are the plain pass's, once the report is final" (seed: u64) {
+  var rng = random.new(seed)
+  source = any_table(edit rng)
+  stream = any_stream(edit rng)
+  watch_arrivals(edit rng, source, stream, (tally, has_arrived) => {
+    if tally.length is none or has_arrived.has(false) {
+      expect tally.totals_before_endings() is none
+    } else {
+      expect tally.totals_before_endings() == one_pass(source, stream, is_whole: false).totals
+    }
+  })
 }

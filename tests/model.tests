@@ -1,6 +1,6 @@
 // A plain sequential pass, which reads a table as its user wrote it. It calls none of the package.
 
-import chunkcount { Action, Range, Results, Symbols, Table }
+import chunkcount { Action, Partial, Range, Report, Results, Symbols, Table }
 
 pub data Pass {
   state: Text,
@@ -17,6 +17,22 @@ pub fn one_pass(source: Table, symbols: [u8], is_whole: Bool) -> Results {
 
   longest = Map.of(source.spans, name => (name, first_longest(pass.closed[name])))
   Results { state: pass.state, totals: pass.totals, longest }
+}
+
+// The report for a stream whose length is known.
+pub fn plain_report(source: Table, stream: [u8], has_arrived: [Bool]) -> Report {
+  counted = has_arrived.find(false) else return :final(one_pass(source, stream, is_whole: true))
+  var missing = List<Range>(), start = 0
+  for run in has_arrived.chunks_by(each => each) {
+    if not run[0] { missing.push(Range { start, end: start + run.size }) }
+    start += run.size
+  }
+
+  :partial(Partial {
+    counted,
+    so_far: one_pass(source, stream[..counted], is_whole: false),
+    missing,
+  })
 }
 
 pub fn Pass.new(source: Table, state: Str) -> Pass {

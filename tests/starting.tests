@@ -1,6 +1,8 @@
-// Tallies that name the state that their stream starts in, worked out by hand.
+// Tallies that name the state that their stream starts in.
 
 import chunkcount { Machine, Range, Row, Summary, Tally }
+import random
+import ./generators { any_chunks, any_outlook_table, any_stream }
 import ./samples { balance, outages, q_quotes }
 import ./tallies { add_picture, described, final_results, partial_report, tally_of }
 
@@ -99,4 +101,20 @@ test "after a gap, an outlook allows for just what the named state can lead to" 
   source.rows.push(Row { from: "apart", on: :other, to: "apart", actions: [:add("n", 7)] })
   expect described(tally_of(source, "?aa", from: "apart").outlook()) == "2 arrived, n 14 to 14"
   expect described(tally_of(source, "?aa", from: "off").outlook()) == "2 arrived, n -2 to 4"
+}
+
+test "naming the table's own start gives the same answers as naming none" (seed: u64) {
+  var rng = random.new(seed)
+  source = any_outlook_table(edit rng)
+  stream = any_stream(edit rng)
+  machine = Machine(source)
+  length: Size? = each(some(stream.size), none)
+  var named = Tally.starting_in(machine, source.start, length), unnamed = Tally(machine, length)
+  var chunks = any_chunks(edit rng, machine, stream)
+  rng.shuffle(edit chunks)
+  for chunk in chunks {
+    named.add(chunk)
+    unnamed.add(chunk)
+    expect named.report() == unnamed.report() and named.outlook() == unnamed.outlook()
+  }
 }
