@@ -68,6 +68,23 @@ fn printed(totals: [i128], longest: Range?) -> CommandResult {
   CommandResult { stdout }
 }
 
+test "a carriage return by itself ends a record" with scenarios {
+  expect_demo("a,b\rc\r", printed([2, 3, 0], Range { start: 0, end: 3 }))
+}
+
+test "a record with an unclosed quote runs to the end of the file" with scenarios {
+  expect_demo("a\n\"b,c\n", printed([2, 2, 1], Range { start: 2, end: 7 }))
+}
+
+test "wrong arguments get the usage, and no totals" with scenarios {
+  scenarios.run(main, autostart: false, files: [("file.csv", "a\n")], () => {
+    for arguments in ["", "file.csv 1 2", "file.csv 0", "file.csv -1", "file.csv many"] {
+      expect run_command(arguments)
+        == CommandResult { exit_code: 2, stderr: "usage: demo FILE [CHUNK_SIZE]\n" }
+    }
+  })
+}
+
 test "a byte order mark at a file's start belongs to no record" with scenarios {
   contents = concat([mark, "\"name\n\",age\r\nJo,3\r\nAl,4\r\n"])
   expect_demo(contents, printed([3, 6, 0], Range { start: 3, end: 14 }))

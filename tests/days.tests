@@ -32,6 +32,14 @@ test "a word that crosses midnight is counted once" {
   expect before_endings[..3].sum() + totals[3] == 2
 }
 
+test "an empty last day runs the ending for the word that the day before left open" {
+  days = carried(word_ends(), ["a b", ""])
+  totals = days.map(day => final_results(day).totals["words"])
+  before_endings = days.map(words_before_endings)
+  expect totals == [2, 1] and before_endings == [1, 0]
+  expect before_endings[0] + totals[1] == 2
+}
+
 test "a total before the endings leaves out every one of them" {
   var source = word_ends()
   source.endings.push(Ending { state: "word", actions: [:add("words", -5)] })

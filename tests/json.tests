@@ -77,3 +77,8 @@ test "a table in JSON counts its letters, and takes summaries from the same one 
     and results.totals["outages"] == 3
     and results.longest["outage"] == Range { start: 2, end: 4 }
 }
+
+test "an empty `one_of` is read, and then refused as a row that can never match" {
+  source = each_read(outages_json("[]", "[]"))
+  expect Machine(source) fails :unused_row(0)
+}

@@ -1,8 +1,10 @@
 // Summaries that were made with different tables are never mixed, however alike the tables are.
 
 import bytes
-import chunkcount { Action, Ending, Machine, Row, Summary, Table, Tally }
+import chunkcount { Action, Ending, Machine, Range, Row, Summary, Table, Tally }
 import json
+import ./samples { outages_on }
+import ./tallies { final_results }
 
 const first_row = Row { from: "a", on: :one_of([1, 2]), to: "b", actions: [:add("x", 1)] }
 const ending = Ending { state: "a", actions: [:add("x", 1)] }
@@ -108,4 +110,15 @@ test "a summary that was joined and sent is accepted by just the table that made
       expect tally.add(received) fails :other_machine
     }
   }
+}
+
+test "the order and repeats in a `one_of` make another table" {
+  var tally = Tally(Machine(outages_on("xy")), 4)
+  other = Machine(each(outages_on("yx"), outages_on("xyy")))
+  expect tally.add(Summary.of(other, 0, "xy.y")) fails :other_machine
+  expect "{tally.missing()}" == "[0..4]"
+
+  tally.add(Summary.of(Machine(outages_on("xy")), 0, "xy.y"))
+  results = final_results(tally)
+  expect results.totals["outages"] == 2 and results.longest["outage"] == Range { start: 0, end: 2 }
 }

@@ -1,6 +1,6 @@
 // Helpers that make tallies and read them.
 
-import chunkcount { Machine, Outlook, Partial, Results, Summary, Table, Tally }
+import chunkcount { Machine, Outlook, Partial, Position, Results, Summary, Table, Tally }
 
 // A text to cut into chunks, with the table that summarizes them.
 pub data Stream { source: Table, text: Text }
@@ -10,7 +10,7 @@ pub fn Stream.chunk(self, start: Size, end: Size) -> Summary {
 }
 
 // It starts in the state `from`, if that's given.
-pub fn empty_tally(source: Table, length: Size? = none, from: Str? = none) -> Tally {
+pub fn empty_tally(source: Table, length: Position? = none, from: Str? = none) -> Tally {
   match from {
     some(state) => Tally.starting_in(Machine(source), state, length)
     none => Tally(Machine(source), length)
