@@ -110,7 +110,7 @@ fn entries_after_gap(machine: Machine, origin: Size, span: Size?) -> List<Entry>
     decreases pending.size + unseen.size
 
     spec (found_before, pending_before) = (found, pending)
-    symbols = machine.sample_symbols(entry.state)
+    symbols = sample_symbols(machine, entry.state)
     for done, symbol in symbols {
       invariant every each: Entry {
         (unseen.has(each) or found.has(each)) == (each.state < machine.states.size)
@@ -136,6 +136,24 @@ fn entries_after_gap(machine: Machine, origin: Size, span: Size?) -> List<Entry>
 
   prove found.has(first_entry(origin).after(machine, 0, span))
   found
+}
+
+// Enough symbols to take each of this state's steps: the first of each run that shares a row.
+fn sample_symbols(machine: Machine, state: Size) -> List<u8> {
+  proved require state < machine.states.size
+  claim every symbol: u8 {
+    any sample in result {
+      identical(machine.step(state, sample), machine.step(state, symbol))
+    }
+  }
+
+  rows = machine.row_for[state]
+  var symbols: List<u8> = [0]
+  for code in 1..256 {
+    if rows[code] != rows[code - 1] { symbols.push(u8(code)) }
+  }
+
+  symbols
 }
 
 fn Entry.after(self, machine: Machine, symbol: u8, span: Size?) -> Entry {

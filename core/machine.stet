@@ -19,9 +19,9 @@ pub type Machine {
   pub readonly spans: List<Text>,
   internal readonly start: Size,
   // There's a step for each of the table's rows.
-  steps: List<Step>,
+  internal readonly steps: List<Step>,
   // The row that applies, by state and then by symbol.
-  row_for: List<[Size; 256]>,
+  internal readonly row_for: List<[Size; 256]>,
   // What the end of the stream does in each state.
   internal readonly endings: List<Changes>,
   internal readonly signature: Signature,
@@ -157,31 +157,6 @@ internal fn Machine.step(self, state: Size, symbol: u8) -> read Step {
   proved require state < @states.size
 
   @steps[@row_for[state][symbol]]
-}
-
-// Enough symbols to take each of this state's steps: the first of each run that shares a row.
-internal fn Machine.sample_symbols(self, state: Size) -> List<u8> {
-  proved require state < @states.size
-  claim every symbol: u8 {
-    any sample in result { identical(@step(state, sample), @step(state, symbol)) }
-  }
-
-  rows = @row_for[state]
-  var symbols: List<u8> = [0]
-  for code in 1..256 {
-    if rows[code] != rows[code - 1] { symbols.push(u8(code)) }
-  }
-
-  symbols
-}
-
-// Whether any of the table's rows or endings discards this span.
-internal fn Machine.may_discard(self, span: Size) -> Bool {
-  @steps.any(step => step.changes.discard(span)) or @endings.any(ending => ending.discard(span))
-}
-
-fn Changes.discard(self, span: Size) -> Bool {
-  @edges.any(each => each.span == span and each.edge is :discard)
 }
 
 fn steps_of(rows: [Row], names: Names) -> List<Step> fails TableError {

@@ -9,7 +9,7 @@ import ./readings {
 }
 import ./results { Results, named }
 import ./scan { from_every_state }
-import ./stretch { Bounds, CertainSpan, Stretch, are_stretches, end_of, ranges_of }
+import ./stretch { Bounds, CertainSpan, Stretch, are_stretches, end_of, has_discard, ranges_of }
 import ./true_counts { true_sum }
 
 pub data Outlook {
@@ -251,7 +251,7 @@ fn best_offer(machine: Machine, origin: Size, stretches: [Stretch], span: Size) 
   }
 
   entries = Entries(machine, origin, span)
-  may_discard = machine.may_discard(span)
+  may_discard = has_discard(machine, span)
   var best: CertainSpan? = none
   for done, stretch in stretches {
     invariant every stream: List<u8> {

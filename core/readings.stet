@@ -8,7 +8,7 @@ import ./range { Position, Range }
 import ./scan { are_passes }
 import ./span_survival { closing, opening }
 import ./spans { Mark, longest_span, track_finds_longest, track_of, tracks_join }
-import ./stretch { CertainSpan, Stretch }
+import ./stretch { CertainSpan, Stretch, has_discard }
 
 // What a reading adds to one counter. It finishes if its range reaches the known length.
 internal spec fn reading_count(
@@ -58,7 +58,7 @@ internal spec fn span_marks(
 
   opening(entry.is_open, range.start)
     + reading_marks(machine, stream, length, range, entry.state, span)
-    + closing(machine.may_discard(span), range.end)
+    + closing(has_discard(machine, span), range.end)
 }
 
 internal spec fn reading_span(
@@ -172,7 +172,7 @@ internal proof fn longest_is_read(
 ) {
   require has_readings(stretch, machine, stream, length), stretch.fits(machine)
   require entry.state < machine.states.size, span < machine.spans.size
-  claim stretch.longest(entry, span, machine.may_discard(span))
+  claim stretch.longest(entry, span, has_discard(machine, span))
     == reading_span(machine, stream, length, stretch.range, entry, span)
 
   opened = opening(entry.is_open, stretch.range.start)

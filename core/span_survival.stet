@@ -5,6 +5,7 @@ import ./machine { Machine, SpanEdge }
 import ./pass { last_changes, marked, marks_in }
 import ./range { Position, Range, max_position }
 import ./spans { Mark, just_closed, longest_span, open_since }
+import ./stretch { has_discard }
 
 // Whether one of the spans that these marks close takes in all of `part`.
 pub spec fn close_around(marks: [Mark], part: Range) -> Bool {
@@ -149,7 +150,7 @@ internal proof fn symbols_keep_spans(
   span: Size,
 ) {
   require from < machine.states.size, start + symbols.size <= max_position
-  require not machine.may_discard(span)
+  require not has_discard(machine, span)
   claim keep_spans_to(marks_in(machine, from, start, symbols, span), start)
 
   if not symbols.is_empty() {

@@ -2,7 +2,7 @@
 
 import ./effect { Effect }
 import ./entries { Entry, are_states_of }
-import ./machine { Machine, max_amount }
+import ./machine { Changes, Machine, max_amount }
 import ./range { Position, Range }
 import ./spans { Mark, Track }
 
@@ -120,4 +120,14 @@ internal fn Stretch.longest(self, entry: Entry, span: Size, may_discard: Bool) -
   }
 
   track.longest()
+}
+
+// Whether any of the table's rows or endings discards this span.
+internal fn has_discard(machine: Machine, span: Size) -> Bool {
+  machine.steps.any(step => is_discarded_by(step.changes, span))
+    or machine.endings.any(ending => is_discarded_by(ending, span))
+}
+
+fn is_discarded_by(changes: Changes, span: Size) -> Bool {
+  changes.edges.any(each => each.span == span and each.edge is :discard)
 }

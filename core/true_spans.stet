@@ -11,7 +11,7 @@ import ./span_survival {
   symbols_keep_spans,
 }
 import ./spans { Mark }
-import ./stretch { CertainSpan }
+import ./stretch { CertainSpan, has_discard }
 
 // Whether one pass over the whole stream has a span with this many of its symbols in this range.
 pub spec fn has_span(
@@ -91,7 +91,7 @@ internal proof fn span_survives_growth(
   marks_carry_on(machine, from.state, outer.start, before + symbols, after, span)
   entry_agrees_with_marks(machine, from, outer.start, before, span)
 
-  may_discard = machine.may_discard(span)
+  may_discard = has_discard(machine, span)
   if not may_discard {
     ending = machine.endings[state_after(machine, state, after)]
     symbols_keep_spans(machine, state, inner.end, after, span)
