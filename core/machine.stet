@@ -11,8 +11,8 @@ import ./range { Position }
 import ./spans { Edge }
 import ./tables { Action, Ending, Row, Table, TableError }
 import ./validity {
-  actions_have_fault, are_valid, has_fault, has_state, is_complete, is_repeated, is_used, is_valid,
-  rows_have_fault,
+  actions_have_fault, are_valid, has_fault, has_row_for_every_symbol, has_state, is_repeated,
+  is_used, is_valid, rows_have_fault,
 }
 
 // A table that has been checked, and is ready to run.

@@ -12,7 +12,7 @@ pub spec fn is_valid(source: Table) -> Bool {
     and (every ending in endings { has_state(rows, ending.state) })
     and every index, row in rows {
       has_state(rows, row.to)
-        and is_complete(rows, row.from)
+        and has_row_for_every_symbol(rows, row.from)
         and is_used(rows, index)
         and are_valid(row.actions, counters, spans)
         and are_valid(ending_actions(endings, row.from), counters, spans)
@@ -23,8 +23,7 @@ internal spec fn has_state(rows: [Row], state: Str) -> Bool {
   any row in rows { row.from == state }
 }
 
-// Whether the state has a row for every symbol.
-internal spec fn is_complete(rows: [Row], state: Str) -> Bool {
+internal spec fn has_row_for_every_symbol(rows: [Row], state: Str) -> Bool {
   every symbol: u8 { first_row(rows, state, symbol) is not none }
 }
 

@@ -6,7 +6,7 @@ fn rows_by_state(rows: [Row], names: Names) -> List<[Size; 256]> fails TableErro
   proved require every row in rows { names.states.has(row.from) }
   proved require every name in names.states.keys() { has_state(rows, name) }
   claim succeeds
-    == ((every name in names.states.keys() { is_complete(rows, name) })
+    == ((every name in names.states.keys() { has_row_for_every_symbol(rows, name) })
       and every index in 0..rows.size { is_used(rows, index) })
 
   claim if fails fault { rows_have_fault(rows, fault) }
@@ -38,7 +38,8 @@ spec fn are_rows_from(indexes: [Size], rows: [Row], state: Str) -> Bool {
 // For each symbol, finds the first of one state's rows that matches it.
 fn choose_rows(state: Str, rows: [Row], candidates: [Size]) -> [Size; 256] fails TableError {
   proved require are_rows_from(candidates, rows, state), has_state(rows, state)
-  claim succeeds == (is_complete(rows, state) and every row in candidates { is_used(rows, row) })
+  claim succeeds
+    == (has_row_for_every_symbol(rows, state) and every row in candidates { is_used(rows, row) })
   claim if fails fault { rows_have_fault(rows, fault) }
   claim if succeeds {
     every row in result { row < rows.size }
