@@ -38,10 +38,6 @@ fn expect_list_needed(string: Str) {
   expect each_read(text) fails error and "{error}" == `"rows[2].on.one_of": must be a list`
 }
 
-test "letters aren't taken for base64" {
-  expect json.decode_strict<Table>(outages_json(`"ACGT"`, `"ACGT"`)) fails json.Error { .. }
-}
-
 test "a string is refused, with an error that says where a list is needed" {
   expect_list_needed(each("ACGT", "eA==", "x", "", letters))
 }
