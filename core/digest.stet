@@ -1,7 +1,9 @@
 // Gives the text that's hashed to tell one table from another.
 //
 // Every summary that has been sent holds that hash, so this text must never change. It's a table's
-// JSON, except that each `one_of` is in base64.
+// JSON, except that each `one_of` is in base64. `Action` and `Ending` are borrowed from
+// tables.stet, so their JSON is part of it too. tests/sending.tests pins a hash that covers every
+// kind of part.
 
 import json { Json }
 import ./tables { Action, Ending, Row, Table }

@@ -21,6 +21,8 @@ pub proof fn table_reads_back(source: Table) {
 pub data Row { from: Text, on: Symbols, to: Text, actions: List<Action> = [] }
 
 // What to do if the stream ends in this state. Any span that's open after that is closed.
+//
+// Its JSON is hashed by digest.stet, and must never change, or earlier summaries would be refused.
 pub data Ending { state: Text, actions: List<Action> }
 
 // `between` includes both of its ends, and `other` is whatever the state's earlier rows left.
@@ -54,6 +56,9 @@ pub Symbols is StandIn {
 // `close_after` act just after the symbol, and so they run last, wherever they're listed.
 //
 // Opening a span that's open does nothing, and nor does closing or discarding one that isn't.
+//
+// Its JSON is hashed by digest.stet, and must never change, or earlier summaries would be refused.
+// A new case can be added, but none can be renamed or given other values.
 pub type Action =
   | add(Text, Int)
   | open(Text)
