@@ -70,13 +70,11 @@ pub fn count_in_chunks(take tally: Tally, stream: List<u8>, chunks: [Range]) -> 
   proved require every at: Position { not tally.covers(at) }
   require every chunk in chunks { chunk.start <= chunk.end <= stream.size }
   claim succeeds
-  claim if succeeds and result is :final(results) {
-    results.are_final_from(machine, origin, stream)
-  }
+  claim if succeeds and result is :final(results) { results.are_final(machine, origin, stream) }
 
   claim if succeeds and result is :partial(partial) {
     partial.counted <= stream.size
-      and partial.so_far.are_so_far_from(machine, origin, stream[..partial.counted])
+      and partial.so_far.are_so_far(machine, origin, stream[..partial.counted])
   }
 
   claim if succeeds and result is :final(_) {
@@ -116,8 +114,7 @@ pub fn fetch_what_is_missing(take tally: Tally, stream: List<u8>) -> Report {
   proved require tally.length == stream.size and tally.describes(stream)
   claim succeeds
   claim if succeeds {
-    result is :final(results)
-      and results.are_final_from((old tally).machine, (old tally).origin, stream)
+    result is :final(results) and results.are_final((old tally).machine, (old tally).origin, stream)
   }
 
   missing = tally.missing()

@@ -19,7 +19,7 @@ pub proof fn final_results_agree(
   stream: [u8],
 ) {
   require machine.follows(source), origin < machine.states.size
-  require results.are_final_from(machine, origin, stream)
+  require results.are_final(machine, origin, stream)
   claim are_final_results(results, with_start(source, machine.states[origin]), stream)
 
   passes_agree(machine, origin, source, stream)
@@ -33,7 +33,7 @@ pub proof fn results_so_far_agree(
   symbols: [u8],
 ) {
   require machine.follows(source), origin < machine.states.size
-  require results.are_so_far_from(machine, origin, symbols)
+  require results.are_so_far(machine, origin, symbols)
   claim are_results_so_far(results, with_start(source, machine.states[origin]), symbols)
 
   passes_agree(machine, origin, source, symbols)

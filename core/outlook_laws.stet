@@ -80,7 +80,7 @@ proof fn whole_is_exact(tally: Tally, stream: List<u8>, results: Results) {
     if at < stream.size { tally.covers(at) }
   }
 
-  require results.are_final_from(tally.machine, tally.origin, stream)
+  require results.are_final(tally.machine, tally.origin, stream)
   require spans_lie_within(results, stream.size)
   claim tally.outlook().is_exactly(results)
 

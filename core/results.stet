@@ -15,7 +15,7 @@ pub data Results {
 }
 
 // Whether these are the results of one pass over the first symbols of a stream.
-pub spec fn Results.are_so_far_from(self, machine: Machine, from: Size, symbols: [u8]) -> Bool {
+pub spec fn Results.are_so_far(self, machine: Machine, from: Size, symbols: [u8]) -> Bool {
   require from < machine.states.size
 
   symbols.size <= max_position
@@ -33,7 +33,7 @@ pub spec fn Results.are_so_far_from(self, machine: Machine, from: Size, symbols:
 
 // Whether these are the results of one pass over a whole stream, followed by its last state's
 // ending, and then by closing every span.
-pub spec fn Results.are_final_from(self, machine: Machine, from: Size, stream: [u8]) -> Bool {
+pub spec fn Results.are_final(self, machine: Machine, from: Size, stream: [u8]) -> Bool {
   require from < machine.states.size
 
   end = stream.size
@@ -54,16 +54,6 @@ pub spec fn Results.are_final_from(self, machine: Machine, from: Size, stream: [
     }
 }
 
-// The same two, for a stream that starts in the table's own start.
-
-pub spec fn Results.are_so_far(self, machine: Machine, symbols: [u8]) -> Bool {
-  @are_so_far_from(machine, machine.start, symbols)
-}
-
-pub spec fn Results.are_final(self, machine: Machine, stream: [u8]) -> Bool {
-  @are_final_from(machine, machine.start, stream)
-}
-
 pub spec fn spans_lie_within(results: Results, end: Int) -> Bool {
   every _, longest in results.longest {
     if longest is some(span) { span.start <= span.end <= end }
@@ -79,9 +69,7 @@ internal fn Results.of(machine: Machine, origin: Size, effect: Effect) -> Result
   }
 
   claim every symbols: List<u8> {
-    if effect.is_pass(machine, origin, 0, symbols) {
-      result.are_so_far_from(machine, origin, symbols)
-    }
+    if effect.is_pass(machine, origin, 0, symbols) { result.are_so_far(machine, origin, symbols) }
   } by {
     prove every span, track in effect.tracks {
       track.longest() == longest_span(marks_in(machine, origin, 0, symbols, span))
@@ -111,7 +99,7 @@ internal fn Results.at_end(
   claim spans_lie_within(result, end)
   claim every stream: List<u8> {
     if stream.size == end and effect.is_pass(machine, origin, 0, stream) {
-      result.are_final_from(machine, origin, stream)
+      result.are_final(machine, origin, stream)
     }
   } by {
     prove every span, name in machine.spans {

@@ -183,14 +183,14 @@ pub fn Tally.report(self) -> Report {
   // Whatever order the chunks came in, the results are those of one sequential pass.
   claim every stream: List<u8> {
     if @describes(stream) and @length == stream.size and result is :final(results) {
-      results.are_final_from(@machine, @origin, stream)
+      results.are_final(@machine, @origin, stream)
     }
   }
 
   claim every stream: List<u8> {
     if @describes(stream) and result is :partial(partial) {
       partial.counted <= stream.size
-        and partial.so_far.are_so_far_from(@machine, @origin, stream[..partial.counted])
+        and partial.so_far.are_so_far(@machine, @origin, stream[..partial.counted])
     }
   }
 
