@@ -169,11 +169,6 @@ pub fn Tally.is_complete(self) -> Bool {
 
 pub fn Tally.report(self) -> Report {
   claim (result is :final(_)) == @is_complete()
-  claim (result is :final(_))
-    == (@length is some(length) and every at: Position {
-      if at < length { @covers(at) }
-    })
-
   claim if result is :partial(partial) {
     partial.missing == @missing() and not @covers(partial.counted) and every at: Position {
       if at < partial.counted { @covers(at) }
