@@ -1,7 +1,7 @@
 // What a stretch of symbols does to a machine that enters it in one particular state.
 
 import ./machine { Changes, Machine, added }
-import ./pass { count_in, marked, marks_in, state_after }
+import ./pass { count_in, finishing_marks, marked, marks_in, state_after }
 import ./range { Position, max_position }
 import ./span_bounds { ending_fits }
 import ./spans { Mark, Track, track_of, tracks_join }
@@ -96,7 +96,18 @@ internal fn Effect.finished(self, machine: Machine, end: Position) -> Effect {
   require @state < machine.states.size
   require @counts.size == machine.counters.size, @tracks.size == machine.spans.size
 
-  claim result.is_finish(self, machine, end)
+  claim result.is_finish(self, machine, end) by {
+    prove every span, track in result.tracks {
+      track == @tracks[span].then(track_of(finishing_marks(machine.endings[@state], end, span)))
+    } by {
+      spans.grouping_is_ignored(
+        @tracks[span],
+        track_of(marked(machine.endings[@state].edges, end, end, span)),
+        Track.of(Mark { edge: :close, at: end }),
+      )
+    }
+  }
+
   claim every start: Position {
     every span, track in result.tracks {
       if @tracks[span].lies_within(start, end) { track.lies_within(start, end) }
@@ -120,10 +131,7 @@ internal spec fn Effect.is_finish(self, before: Effect, machine: Machine, end: P
       count == before.counts[counter] + added(ending.adds, counter)
     })
     and every span, track in @tracks {
-      track
-        == before.tracks[span]
-          .then(track_of(marked(ending.edges, end, end, span)))
-          .then(Track.of(Mark { edge: :close, at: end }))
+      track == before.tracks[span].then(track_of(finishing_marks(ending, end, span)))
     }
 }
 

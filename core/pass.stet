@@ -47,6 +47,26 @@ internal spec fn marks_in(
     + marked(last_changes(machine, from, symbols).edges, end - 1, end, span)
 }
 
+// The same, if the stream ends after these symbols.
+internal spec fn marks_to_end(
+  machine: Machine,
+  from: Size,
+  start: Int,
+  symbols: [u8],
+  span: Int,
+) -> [Mark] {
+  require from < machine.states.size, 0 <= start, start + symbols.size <= max_position
+
+  end = start + symbols.size
+  ending = machine.endings[state_after(machine, from, symbols)]
+  marks_in(machine, from, start, symbols, span) + finishing_marks(ending, end, span)
+}
+
+// What the end of a stream does to one kind of span: its ending runs, and the span is closed.
+internal spec fn finishing_marks(ending: Changes, end: Position, span: Int) -> [Mark] {
+  marked(ending.edges, end, end, span) + [Mark { edge: :close, at: end }]
+}
+
 internal spec fn marked(edges: [SpanEdge], before: Position, after: Position, span: Int) -> [Mark] {
   last = edges.last() else return []
   earlier = marked(edges[..edges.size - 1], before, after, span)

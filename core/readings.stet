@@ -3,7 +3,7 @@
 
 import ./entries { Entry, is_entry }
 import ./machine { Machine, added }
-import ./pass { count_in, marked, marks_in, state_after }
+import ./pass { count_in, finishing_marks, marks_in, marks_to_end, state_after }
 import ./range { Position, Range }
 import ./scan { are_passes }
 import ./span_survival { closing, opening }
@@ -39,10 +39,11 @@ internal spec fn reading_marks(
   require from < machine.states.size, range.start <= range.end <= stream.size
 
   symbols = stream[range.start..range.end]
-  marks = marks_in(machine, from, range.start, symbols, span)
-  if length != range.end { return marks }
-  ending = machine.endings[state_after(machine, from, symbols)]
-  marks + marked(ending.edges, range.end, range.end, span) + [Mark { edge: :close, at: range.end }]
+  if length == range.end {
+    marks_to_end(machine, from, range.start, symbols, span)
+  } else {
+    marks_in(machine, from, range.start, symbols, span)
+  }
 }
 
 // Those marks, with a span that's open at either end measured to there.
@@ -157,7 +158,7 @@ internal proof fn finished_has_readings(
   } by {
     tracks_join(
       marks_in(machine, from, start, stream[start..end], span),
-      marked(machine.endings[stretch.effects[from].state].edges, end, end, span),
+      finishing_marks(machine.endings[stretch.effects[from].state], end, span),
     )
   }
 }

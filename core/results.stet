@@ -2,9 +2,9 @@
 
 import ./effect { Effect }
 import ./machine { Machine, added, are_distinct }
-import ./pass { count_in, marked, marks_in, state_after }
+import ./pass { count_in, finishing_marks, marks_in, marks_to_end, state_after }
 import ./range { Position, Range, max_position }
-import ./spans { Mark, Track, longest_span, track_finds_longest, track_of, tracks_join }
+import ./spans { longest_span, track_finds_longest, tracks_join }
 
 pub data Results {
   // The state that the machine reached.
@@ -36,10 +36,9 @@ pub spec fn Results.are_so_far(self, machine: Machine, from: Size, symbols: [u8]
 pub spec fn Results.are_final(self, machine: Machine, from: Size, stream: [u8]) -> Bool {
   require from < machine.states.size
 
-  end = stream.size
   state = state_after(machine, from, stream)
   ending = machine.endings[state]
-  end <= max_position
+  stream.size <= max_position
     and @state == machine.states[state]
     and @totals.keys() == machine.counters
     and @longest.keys() == machine.spans
@@ -48,9 +47,8 @@ pub spec fn Results.are_final(self, machine: Machine, from: Size, stream: [u8]) 
         and total == count_in(machine, from, stream, counter) + added(ending.adds, counter)
     })
     and every span, name in machine.spans {
-      marks = marks_in(machine, from, 0, stream, span) + marked(ending.edges, end, end, span)
       @longest.get(name) is some(longest)
-        and longest == longest_span(marks + [Mark { edge: :close, at: end }])
+        and longest == longest_span(marks_to_end(machine, from, 0, stream, span))
     }
 }
 
@@ -103,28 +101,18 @@ internal fn Results.at_end(
     }
   } by {
     prove every span, name in machine.spans {
-      marks = marks_in(machine, origin, 0, stream, span)
-        + marked(machine.endings[effect.state].edges, end, end, span)
       result.longest.get(name) is some(longest)
-        and longest == longest_span(marks + [Mark { edge: :close, at: end }])
+        and longest == longest_span(marks_to_end(machine, origin, 0, stream, span))
     } by {
-      closing_finds_longest(
+      tracks_join(
         marks_in(machine, origin, 0, stream, span),
-        marked(machine.endings[effect.state].edges, end, end, span),
-        Mark { edge: :close, at: end },
+        finishing_marks(machine.endings[effect.state], end, span),
       )
+      track_finds_longest(marks_to_end(machine, origin, 0, stream, span))
     }
   }
 
   Results.of(machine, origin, effect.finished(machine, end))
-}
-
-proof fn closing_finds_longest(marks: [Mark], ending: [Mark], close: Mark) {
-  claim track_of(marks).then(track_of(ending)).then(Track.of(close)).longest()
-    == longest_span(marks + ending + [close])
-
-  tracks_join(marks, ending)
-  track_finds_longest(marks + ending + [close])
 }
 
 internal fn named<T: Plain>(names: [Text], values: [T]) -> Map<Text, T> {

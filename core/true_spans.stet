@@ -3,14 +3,13 @@
 
 import ./entries { Entry, entry_after, first_entry, true_entry_is_entry }
 import ./machine { Machine }
-import ./pass { marked, marks_carry_on, marks_in, state_after, state_carries_on }
+import ./pass { marks_carry_on, marks_in, marks_to_end, state_after, state_carries_on }
 import ./range { Position, Range, max_position }
 import ./readings { all_readings_meet, reading_marks, reading_span, span_marks }
 import ./span_survival {
   close_around, edges_keep_spans, entry_agrees_with_marks, opening, span_survives,
   symbols_keep_spans,
 }
-import ./spans { Mark }
 import ./stretch { CertainSpan, has_discard }
 
 // Whether one pass over the whole stream has a span with this many of its symbols in this range.
@@ -23,12 +22,8 @@ pub spec fn has_span(
 ) -> Bool {
   require origin < machine.states.size, stream.size <= max_position
 
-  end = stream.size
-  ending = machine.endings[state_after(machine, origin, stream)]
-  marks = marks_in(machine, origin, 0, stream, span) + marked(ending.edges, end, end, span)
-  any part: Range {
-    certain.is_met_by(part) and close_around(marks + [Mark { edge: :close, at: end }], part)
-  }
+  marks = marks_to_end(machine, origin, 0, stream, span)
+  any part: Range { certain.is_met_by(part) and close_around(marks, part) }
 }
 
 internal proof fn offer_is_true(
