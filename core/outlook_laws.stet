@@ -2,7 +2,7 @@
 
 import ./entries { Entry, entry_after, first_entry, is_entry, symbols_reach }
 import ./machine { Machine }
-import ./range { Position, Range, max_position }
+import ./range { Position, Range, are_nonempty, max_position }
 import ./readings { all_readings_meet, reading_span, span_marks }
 import ./results { Results, spans_lie_within }
 import ./span_survival { longest_is_no_shorter }
@@ -188,8 +188,8 @@ proof fn offer_is_kept(
 // Two tallies that have the same symbols have the same stretches.
 proof fn ranges_are_the_same(tally: Tally, ours: [Range], theirs: [Range], end: Position) {
   require are_arrived(tally, ours, end), are_arrived(tally, theirs, end)
-  require every range in ours { range.start < range.end }
-  require every range in theirs { range.start < range.end }
+  require are_nonempty(ours)
+  require are_nonempty(theirs)
   claim ours == theirs
 
   if ours.last() is some(our) { prove tally.covers(our.end - 1) }

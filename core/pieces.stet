@@ -2,7 +2,7 @@
 
 import sorted { SortedMap }
 import ./machine { Machine, Signature }
-import ./range { Position, Range, are_in_order_and_apart }
+import ./range { Position, Range, are_in_order_and_apart, are_nonempty }
 import ./readings { has_passes }
 import ./refusal { Refusal }
 import ./stretch { Stretch, are_stretches, ranges_of }
@@ -166,9 +166,7 @@ internal fn Pieces.stretches(self) -> List<Stretch> {
     }
   }
 
-  prove every later in 0..stretches.size {
-    every earlier in 0..later { stretches[earlier].range.end < stretches[later].range.start }
-  }
+  prove are_in_order_and_apart(ranges_of(stretches))
 
   stretches
 }
@@ -183,7 +181,7 @@ internal fn Pieces.gaps(self, end: Position) -> List<Range> {
     (any gap in result { gap.has(at) }) == (at < end and not @covers(at))
   }
 
-  claim are_in_order_and_apart(result)
+  claim are_nonempty(result) and are_in_order_and_apart(result)
 
   spec all = @by_start.entries()
   prove every piece in all {
@@ -198,7 +196,7 @@ internal fn Pieces.gaps(self, end: Position) -> List<Range> {
     invariant reached == if done == 0 { 0 } else { all[done - 1].value.range.end }
 
     // A piece lies between each gap and the next one.
-    invariant are_in_order_and_apart(gaps)
+    invariant are_nonempty(gaps) and are_in_order_and_apart(gaps)
     invariant every gap in gaps { gap.end < reached }
     invariant every at: Position {
       (any gap in gaps { gap.has(at) }) == (at < reached and not @covers(at))

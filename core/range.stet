@@ -35,10 +35,13 @@ internal fn Range.overlap(self, other: Range) -> Range? {
   if common.is_empty() { none } else { common }
 }
 
-// Whether none of the ranges is empty, and each ends before any later one starts. So none repeats
-// a symbol, and no two could be one.
+// Whether each range ends before any later one starts, with a gap between them.
 pub spec fn are_in_order_and_apart(ranges: [Range]) -> Bool {
-  (every range in ranges { range.start < range.end }) and every later in 0..ranges.size {
+  every later in 0..ranges.size {
     every earlier in 0..later { ranges[earlier].end < ranges[later].start }
   }
+}
+
+pub spec fn are_nonempty(ranges: [Range]) -> Bool {
+  every range in ranges { range.start < range.end }
 }

@@ -3,7 +3,7 @@
 import ./effect { Effect }
 import ./entries { Entry, are_states_of }
 import ./machine { Changes, Machine, max_amount }
-import ./range { Position, Range }
+import ./range { Position, Range, are_in_order_and_apart }
 import ./spans { Mark, Track }
 
 // A whole unbroken range that has arrived, with its effect from each state.
@@ -29,9 +29,7 @@ internal spec fn Stretch.is_bounded(self, endings: Int) -> Bool {
 // Whether they fit the machine, and are in order with a gap between any two.
 internal spec fn are_stretches(stretches: [Stretch], machine: Machine, endings: Int) -> Bool {
   (every stretch in stretches { stretch.fits(machine) and stretch.is_bounded(endings) })
-    and every later in 0..stretches.size {
-      every earlier in 0..later { stretches[earlier].range.end < stretches[later].range.start }
-    }
+    and are_in_order_and_apart(ranges_of(stretches))
 }
 
 internal spec fn ranges_of(stretches: [Stretch]) -> [Range] {

@@ -5,7 +5,7 @@ import ./machine { Machine }
 import ./outlook { Outlook }
 import ./pass { count_in }
 import ./pieces { Pieces }
-import ./range { Position, Range, are_in_order_and_apart, max_position }
+import ./range { Position, Range, are_in_order_and_apart, are_nonempty, max_position }
 import ./true_spans { has_span, offer_is_true }
 import ./readings { all_readings_meet, range_decides_stretch }
 import ./refusal { Refusal }
@@ -150,7 +150,7 @@ pub fn Tally.missing(self) -> List<Range> {
   }
 
   // Each gap is listed once, whole and in its place.
-  claim are_in_order_and_apart(result)
+  claim are_nonempty(result) and are_in_order_and_apart(result)
 
   @pieces.gaps(@length else @pieces.end())
 }
@@ -288,7 +288,7 @@ pub fn Tally.outlook(self) -> Outlook {
 
 internal proof fn stretches_are_what_arrived(tally: Tally) {
   claim are_arrived(tally, tally.stretch_ranges(), tally.length else max_position)
-  claim tally.length == 0 or every range in tally.stretch_ranges() { range.start < range.end }
+  claim tally.length == 0 or are_nonempty(tally.stretch_ranges())
 
   prove every range in tally.pieces.ranges() { tally.covers(range.end - 1) }
 }

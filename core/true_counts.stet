@@ -3,7 +3,7 @@
 
 import ./machine { Machine, added }
 import ./pass { count_carries_on, count_in, last_changes, state_after, state_carries_on }
-import ./range { Position, Range, max_position }
+import ./range { Position, Range, are_in_order_and_apart, are_nonempty, max_position }
 import ./readings { reading_count }
 import ./tally { Tally }
 
@@ -54,9 +54,7 @@ internal spec fn true_sum(
 // Whether these ranges are in order, and hold just the symbols before `end` that have arrived.
 internal spec fn are_arrived(tally: Tally, ranges: [Range], end: Position) -> Bool {
   (every each in ranges { each.start <= each.end <= end })
-    and (every later in 0..ranges.size {
-      every earlier in 0..later { ranges[earlier].end < ranges[later].start }
-    })
+    and are_in_order_and_apart(ranges)
     and every at: Position {
       if at < end {
         tally.covers(at) == any each in ranges { each.has(at) }
@@ -90,11 +88,7 @@ proof fn run_arrives(tally: Tally, start: Position, end: Position, has_arrived: 
 internal proof fn true_sum_is_added(tally: Tally, stream: [u8], ranges: [Range], counter: Size) {
   require stream.size <= max_position, are_arrived(tally, ranges, stream.size)
   require tally.length is none or tally.length == stream.size
-  require if tally.length == 0 {
-    ranges.size == 1
-  } else {
-    every each in ranges { each.start < each.end }
-  }
+  require if tally.length == 0 { ranges.size == 1 } else { are_nonempty(ranges) }
 
   claim true_sum(tally.machine, tally.origin, stream, tally.length, ranges, counter)
     == added_by_arrived(tally, stream, counter)
