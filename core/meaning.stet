@@ -87,10 +87,14 @@ pub spec fn total_of(source: Table, symbols: [u8], counter: Str) -> Int {
   total_of(source, symbols[..symbols.size - 1], counter) + amount_in(row.actions, counter)
 }
 
+// The actions that run at the end of a whole stream.
+spec fn final_actions(source: Table, stream: [u8]) -> [Action] {
+  ending_actions(source.endings, state_reached(source, stream))
+}
+
 // One counter's total for a whole stream, with its last state's endings.
 pub spec fn final_total(source: Table, stream: [u8], counter: Str) -> Int {
-  total_of(source, stream, counter)
-    + amount_in(ending_actions(source.endings, state_reached(source, stream)), counter)
+  total_of(source, stream, counter) + amount_in(final_actions(source, stream), counter)
 }
 
 internal spec fn all_marks(source: Table, symbols: [u8], span: Str) -> [Mark] {
@@ -101,42 +105,45 @@ internal spec fn all_marks(source: Table, symbols: [u8], span: Str) -> [Mark] {
   all_marks(source, symbols[..end - 1], span) + marks_of(row.actions, span, end - 1, end)
 }
 
+// One kind of span's marks in a whole stream, with its last state's endings and then a close.
+spec fn final_marks(source: Table, stream: [u8], span: Str) -> [Mark] {
+  require stream.size <= max_position
+
+  end = stream.size
+  all_marks(source, stream, span)
+    + marks_of(final_actions(source, stream), span, end, end)
+    + [Mark { edge: :close, at: end }]
+}
+
+// Whether these are what the table's rows add for these symbols, and nothing that its endings do.
+pub spec fn are_totals_before_endings(
+  totals: Map<Text, i128>,
+  source: Table,
+  symbols: [u8],
+) -> Bool {
+  totals.keys() == source.counters
+    and every name, total in totals { total == total_of(source, symbols, name) }
+}
+
 // Whether these are what the table finds in the first symbols of a stream.
 pub spec fn are_results_so_far(results: Results, source: Table, symbols: [u8]) -> Bool {
   symbols.size <= max_position
     and results.state == state_reached(source, symbols)
-    and results.totals.keys() == source.counters
+    and are_totals_before_endings(results.totals, source, symbols)
     and results.longest.keys() == source.spans
-    and (every name, total in results.totals { total == total_of(source, symbols, name) })
     and every name, longest in results.longest {
       longest == longest_span(all_marks(source, symbols, name))
     }
 }
 
-// Whether these are what the table's rows add in a whole stream, and nothing that its endings do.
-pub spec fn are_totals_before_endings(
-  totals: Map<Text, i128>,
-  source: Table,
-  stream: [u8],
-) -> Bool {
-  totals.keys() == source.counters
-    and every name, total in totals { total == total_of(source, stream, name) }
-}
-
-// Whether these are what the table finds in a whole stream, once its last state's endings have
-// run and every span has been closed.
+// Whether these are what the table finds in a whole stream.
 pub spec fn are_final_results(results: Results, source: Table, stream: [u8]) -> Bool {
-  end = stream.size
-  ending = ending_actions(source.endings, results.state)
-  end <= max_position
+  stream.size <= max_position
     and results.state == state_reached(source, stream)
     and results.totals.keys() == source.counters
+    and (every name, total in results.totals { total == final_total(source, stream, name) })
     and results.longest.keys() == source.spans
-    and (every name, total in results.totals {
-      total == total_of(source, stream, name) + amount_in(ending, name)
-    })
     and every name, longest in results.longest {
-      marks = all_marks(source, stream, name) + marks_of(ending, name, end, end)
-      longest == longest_span(marks + [Mark { edge: :close, at: end }])
+      longest == longest_span(final_marks(source, stream, name))
     }
 }
