@@ -90,9 +90,10 @@ internal fn Outlook.of(
   stretches: [Stretch],
   length: Position?,
 ) -> Outlook {
-  proved require origin < machine.states.size, are_stretches(stretches, machine, 0)
+  proved require origin < machine.states.size, are_stretches(stretches, machine)
   proved require every stretch in stretches {
     stretch.range.start < stretch.range.end <= (length else stretch.range.end)
+      and not stretch.is_finished
   }
 
   spec ranges = if length == 0 { [Range { start: 0, end: 0 }][..] } else { ranges_of(stretches) }
@@ -122,8 +123,8 @@ internal fn Outlook.of(
 
 // The last stretch reaches the stream's end, so each of its readings finishes as a stream does.
 fn sum_up_to_end(machine: Machine, origin: Size, stretches: [Stretch]) -> Outlook {
-  proved require origin < machine.states.size, are_stretches(stretches, machine, 0)
-  proved require stretches.size > 0
+  proved require origin < machine.states.size, are_stretches(stretches, machine)
+  proved require stretches.last() is some(last) and not last.is_finished
   claim result.totals.keys() == machine.counters and result.longest.keys() == machine.spans
   claim result.arrived == ranges_of(stretches).sum(range => range.end - range.start)
   claim every stream: List<u8> {
@@ -133,8 +134,9 @@ fn sum_up_to_end(machine: Machine, origin: Size, stretches: [Stretch]) -> Outloo
   }
 
   last = stretches[stretches.size - 1]
-  finished = last.effects.map(effect => effect.finished(machine, last.range.end))
-  ended = stretches[..stretches.size - 1] + [Stretch { range: last.range, effects: finished }]
+  effects = last.effects.map(effect => effect.finished(machine, last.range.end))
+  finished = Stretch { range: last.range, effects, is_finished: proof_only(true) }
+  ended = stretches[..stretches.size - 1] + [finished]
 
   prove every stream: List<u8> {
     every index, stretch in stretches {
@@ -152,7 +154,7 @@ fn sum_up_to_end(machine: Machine, origin: Size, stretches: [Stretch]) -> Outloo
 }
 
 fn sum_up(machine: Machine, origin: Size, stretches: [Stretch]) -> Outlook {
-  proved require origin < machine.states.size, are_stretches(stretches, machine, 1)
+  proved require origin < machine.states.size, are_stretches(stretches, machine)
   claim result.totals.keys() == machine.counters and result.longest.keys() == machine.spans
   claim result.arrived == ranges_of(stretches).sum(range => range.end - range.start)
   claim every stream: List<u8> {
@@ -191,7 +193,7 @@ fn sum_bounds(
   entries: Entries,
   counter: Size,
 ) -> Bounds {
-  proved require origin < machine.states.size, are_stretches(stretches, machine, 1)
+  proved require origin < machine.states.size, are_stretches(stretches, machine)
   proved require entries.are_exact(machine, origin, none), counter < machine.counters.size
   claim result.least == result.most or any range in ranges_of(stretches) { range.start > 0 }
   claim every stream: List<u8> {
@@ -239,7 +241,7 @@ fn sum_bounds(
 
 // The earliest stretch wins a tie.
 fn best_offer(machine: Machine, origin: Size, stretches: [Stretch], span: Size) -> CertainSpan? {
-  proved require origin < machine.states.size, are_stretches(stretches, machine, 1)
+  proved require origin < machine.states.size, are_stretches(stretches, machine)
   proved require span < machine.spans.size
 
   claim every stream: List<u8> {

@@ -130,7 +130,10 @@ internal fn Pieces.stretches(self) -> List<Stretch> {
   spec all = @by_start.entries()
 
   claim ranges_of(result) == @ranges()
-  claim every stretch in result { stretch.range.start < stretch.range.end }
+  claim every stretch in result {
+    stretch.range.start < stretch.range.end and not stretch.is_finished
+  }
+
   claim every at: Position {
     @covers(at) == any stretch in result { stretch.range.has(at) }
   }
@@ -144,12 +147,13 @@ internal fn Pieces.stretches(self) -> List<Stretch> {
   }
 
   claim every machine: Machine {
-    if machine.signature == @signature { are_stretches(result, machine, 0) }
+    if machine.signature == @signature { are_stretches(result, machine) }
   }
 
   var stretches = List<Stretch>()
   for piece in @by_start.iter() {
     invariant stretches.size <= all.size and _rest.entries() == all[stretches.size..]
+    invariant every stretch in stretches { not stretch.is_finished }
     invariant every index, stretch in stretches {
       stretch.range == all[index].value.range and stretch.effects == all[index].value.effects
     }
@@ -161,7 +165,7 @@ internal fn Pieces.stretches(self) -> List<Stretch> {
   prove every machine: Machine {
     every index, stretch in stretches {
       if machine.signature == all[index].value.signature {
-        stretch.fits(machine) and stretch.is_bounded(0)
+        stretch.fits(machine) and stretch.is_bounded()
       }
     }
   }

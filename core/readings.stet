@@ -98,6 +98,7 @@ internal spec fn all_readings_meet(
 // Whether its effects are those of one pass over its range, from every state.
 internal spec fn has_passes(stretch: Stretch, machine: Machine, stream: [u8]) -> Bool {
   stretch.range.start <= stretch.range.end <= stream.size
+    and not stretch.is_finished
     and are_passes(
       stretch.effects,
       machine,
@@ -114,6 +115,7 @@ internal spec fn has_readings(
   length: Position?,
 ) -> Bool {
   stretch.range.start <= stretch.range.end <= stream.size
+    and stretch.is_finished == (length == stretch.range.end)
     and stretch.effects.size == machine.states.size
     and every from, effect in stretch.effects {
       (every counter, count in effect.counts {
@@ -142,7 +144,7 @@ internal proof fn finished_has_readings(
   machine: Machine,
   stream: [u8],
 ) {
-  require has_passes(stretch, machine, stream)
+  require has_passes(stretch, machine, stream), ended.is_finished
   require ended.range == stretch.range, ended.effects.size == stretch.effects.size
   require every from, effect in ended.effects {
     effect.is_finish(stretch.effects[from], machine, stretch.range.end)

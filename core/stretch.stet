@@ -7,7 +7,12 @@ import ./range { Position, Range, are_in_order_and_apart }
 import ./spans { Mark, Track }
 
 // A whole unbroken range that has arrived, with its effect from each state.
-internal data Stretch { range: Range, effects: [Effect] }
+internal data Stretch {
+  range: Range,
+  effects: [Effect],
+  // Whether the effects include the stream's end: its endings have run, and its spans are closed.
+  is_finished: ProofOnly<Bool> = proof_only(false),
+}
 
 internal spec fn Stretch.fits(self, machine: Machine) -> Bool {
   @range.start <= @range.end and @effects.size == machine.states.size and every effect in @effects {
@@ -18,17 +23,17 @@ internal spec fn Stretch.fits(self, machine: Machine) -> Bool {
   }
 }
 
-// Whether no count is more than its symbols and this many endings could add.
-internal spec fn Stretch.is_bounded(self, endings: Int) -> Bool {
-  most = max_amount * (@range.end - @range.start + endings)
+// Whether no count is more than its symbols could add, with an ending if it's finished.
+internal spec fn Stretch.is_bounded(self) -> Bool {
+  most = max_amount * (@range.end - @range.start + Int(@is_finished))
   every effect in @effects {
     every count in effect.counts { -most <= count <= most }
   }
 }
 
 // Whether they fit the machine, and are in order with a gap between any two.
-internal spec fn are_stretches(stretches: [Stretch], machine: Machine, endings: Int) -> Bool {
-  (every stretch in stretches { stretch.fits(machine) and stretch.is_bounded(endings) })
+internal spec fn are_stretches(stretches: [Stretch], machine: Machine) -> Bool {
+  (every stretch in stretches { stretch.fits(machine) and stretch.is_bounded() })
     and are_in_order_and_apart(ranges_of(stretches))
 }
 
