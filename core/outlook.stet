@@ -5,7 +5,8 @@ import ./machine { Machine, max_amount }
 import ./pass
 import ./range { Position, Range }
 import ./readings {
-  all_readings_meet, finished_has_readings, has_passes, has_readings, longest_is_read, reading_span,
+  all_readings_meet, finished_has_readings, has_passes, has_readings, longest_is_read,
+  ranges_to_read, reading_span,
 }
 import ./results { Results, named }
 import ./scan { from_every_state }
@@ -96,7 +97,7 @@ internal fn Outlook.of(
       and not stretch.is_finished
   }
 
-  spec ranges = if length == 0 { [Range { start: 0, end: 0 }][..] } else { ranges_of(stretches) }
+  spec ranges = ranges_to_read(ranges_of(stretches), length)
 
   claim result.totals.keys() == machine.counters and result.longest.keys() == machine.spans
   claim result.arrived == ranges_of(stretches).sum(range => range.end - range.start)

@@ -10,6 +10,11 @@ import ./span_survival { closing, opening }
 import ./spans { Mark, longest_span, track_finds_longest, track_of, tracks_join }
 import ./stretch { CertainSpan, Stretch, has_discard }
 
+// The ranges that have readings. A length of 0 counts as one that's empty, since its ending runs.
+internal spec fn ranges_to_read(arrived: [Range], length: Position?) -> [Range] {
+  if length == 0 { [Range { start: 0, end: 0 }] } else { arrived }
+}
+
 // What a reading adds to one counter. It finishes if its range reaches the known length.
 internal spec fn reading_count(
   machine: Machine,

@@ -7,7 +7,7 @@ import ./pass { count_in }
 import ./pieces { Pieces }
 import ./range { Position, Range, are_in_order_and_apart, are_nonempty, max_position }
 import ./true_spans { has_span, offer_is_true }
-import ./readings { all_readings_meet, range_decides_stretch }
+import ./readings { all_readings_meet, range_decides_stretch, ranges_to_read }
 import ./refusal { Refusal }
 import ./results { Results, named, spans_lie_within }
 import ./stretch { ranges_of }
@@ -46,10 +46,7 @@ pub spec fn Tally.covers(self, at: Position) -> Bool { @pieces.covers(at) }
 // Whether all that has been accepted agrees with this stream.
 pub spec fn Tally.describes(self, stream: [u8]) -> Bool { @pieces.describes(@machine, stream) }
 
-// The range of each stretch. A length of 0 counts as one that's empty.
-internal spec fn Tally.stretch_ranges(self) -> [Range] {
-  if @length == 0 { [Range { start: 0, end: 0 }] } else { @pieces.ranges() }
-}
+internal spec fn Tally.stretch_ranges(self) -> [Range] { ranges_to_read(@pieces.ranges(), @length) }
 
 // Whether the whole stream could turn out to be this one.
 pub spec fn Tally.could_be(self, stream: [u8]) -> Bool {
