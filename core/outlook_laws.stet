@@ -2,12 +2,13 @@
 
 import ./entries { Entry, entry_after, first_entry, is_entry, symbols_reach }
 import ./machine { Machine }
+import ./promise { stretches_are_what_arrived }
 import ./range { Position, Range, are_nonempty, max_position }
-import ./readings { all_readings_meet, reading_span, span_marks }
+import ./readings { all_readings_meet, range_decides_stretch, reading_span, span_marks }
 import ./results { Results, spans_lie_within }
 import ./span_survival { longest_is_no_shorter }
-import ./stretch { CertainSpan }
-import ./tally { Tally, stretches_are_what_arrived, stretches_decide_outlook }
+import ./stretch { CertainSpan, ranges_of }
+import ./tally { Tally }
 import ./true_counts { are_arrived, true_sum }
 import ./true_spans { span_survives_growth }
 
@@ -183,6 +184,23 @@ proof fn offer_is_kept(
       longest_is_no_shorter(span_marks(machine, stream, length, outer, from, span), part)
     }
   }
+}
+
+proof fn stretches_decide_outlook(ours: Tally, theirs: Tally, stream: List<u8>) {
+  require ours.machine == theirs.machine, ours.origin == theirs.origin, ours.length == theirs.length
+  require ours.describes(stream), theirs.describes(stream)
+  require ours.stretch_ranges() == theirs.stretch_ranges()
+  claim ours.outlook() == theirs.outlook()
+
+  (left, right) = (ours.pieces.stretches(), theirs.pieces.stretches())
+  prove every stretch in left { ours.covers(stretch.range.start) }
+  prove every stretch in right { theirs.covers(stretch.range.start) }
+  prove ranges_of(left) == ranges_of(right)
+  prove every index, stretch in left { identical(stretch, right[index]) } by {
+    range_decides_stretch(stretch, right[index], ours.machine, stream)
+  }
+
+  prove identical(left, right)
 }
 
 // Two tallies that have the same symbols have the same stretches.

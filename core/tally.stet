@@ -5,17 +5,14 @@ import ./machine { Machine }
 import ./outlook { Outlook }
 import ./pass { count_in }
 import ./pieces { Pieces }
+import ./promise { is_true_of, pieces_add_up, summing_up_is_true }
 import ./range { Position, Range, are_in_order_and_apart, are_nonempty, max_position }
-import ./true_spans { has_span, offer_is_true }
-import ./readings { all_readings_meet, range_decides_stretch, ranges_to_read }
+import ./readings { ranges_to_read }
 import ./refusal { Refusal }
 import ./results { Results, named, spans_lie_within }
-import ./stretch { ranges_of }
 import ./summary { Summary }
 import ./tables { TableError }
-import ./true_counts {
-  added_by_arrived, are_arrived, arrived_before, sizes_add_up, true_sum, true_sum_is_added,
-}
+import ./true_counts { arrived_before }
 
 pub type Tally {
   pub readonly machine: Machine,
@@ -23,7 +20,7 @@ pub type Tally {
   pub readonly origin: Size,
   // The number of symbols in the whole stream, once that's known.
   pub readonly length: Position?,
-  pieces: Pieces,
+  internal readonly pieces: Pieces,
 }
   claim @origin < @machine.states.size
   claim @pieces.signature == @machine.signature
@@ -228,35 +225,13 @@ fn Tally.effect_so_far(self) -> Effect {
 // What's certain from all that has arrived, including the chunks after a gap.
 pub fn Tally.outlook(self) -> Outlook {
   claim result.totals.keys() == @machine.counters and result.longest.keys() == @machine.spans
-  claim result.arrived == arrived_before(self, max_position)
+  claim result.arrived == arrived_before(self, max_position) by { pieces_add_up(self) }
 
-  // Whatever the missing symbols turn out to be, the bounds hold what the others add in one pass.
+  // It's true, whatever the missing symbols turn out to be.
   claim every stream: List<u8> {
-    if @could_be(stream) {
-      every counter, name in @machine.counters {
-        result.totals.get(name) is some(bounds)
-          and bounds.least <= added_by_arrived(self, stream, counter) <= bounds.most
-      }
-    }
-  }
-
-  // And the stream has each span that's called certain.
-  claim every stream: List<u8> {
-    every span, name in @machine.spans {
-      if @could_be(stream) and result.longest.get(name) is some(some(certain)) {
-        has_span(@machine, @origin, stream, span, certain)
-      }
-    }
+    if @could_be(stream) { is_true_of(result, self, stream) }
   } by {
-    if result.longest.get(name) is some(some(certain)) {
-      prove every range: Range {
-        if all_readings_meet(@machine, @origin, stream, @length, range, span, certain) {
-          has_span(@machine, @origin, stream, span, certain)
-        }
-      } by {
-        offer_is_true(@machine, @origin, stream, @length, range, span, certain)
-      }
-    }
+    summing_up_is_true(result, self, stream)
   }
 
   // The laws in outlook_laws.stet rest on this.
@@ -266,43 +241,5 @@ pub fn Tally.outlook(self) -> Outlook {
     }
   }
 
-  stretches = @pieces.stretches()
-
-  proof sizes_add_up(self, ranges_of(stretches), max_position)
-  prove every stream: List<u8> {
-    every counter: Size {
-      if @could_be(stream) {
-        true_sum(@machine, @origin, stream, @length, @stretch_ranges(), counter)
-          == added_by_arrived(self, stream, counter)
-      }
-    }
-  } by {
-    true_sum_is_added(self, stream, @stretch_ranges(), counter)
-  }
-
-  Outlook.of(@machine, @origin, stretches, @length)
-}
-
-internal proof fn stretches_are_what_arrived(tally: Tally) {
-  claim are_arrived(tally, tally.stretch_ranges(), tally.length else max_position)
-  claim tally.length == 0 or are_nonempty(tally.stretch_ranges())
-
-  prove every range in tally.pieces.ranges() { tally.covers(range.end - 1) }
-}
-
-internal proof fn stretches_decide_outlook(ours: Tally, theirs: Tally, stream: List<u8>) {
-  require ours.machine == theirs.machine, ours.origin == theirs.origin, ours.length == theirs.length
-  require ours.describes(stream), theirs.describes(stream)
-  require ours.stretch_ranges() == theirs.stretch_ranges()
-  claim ours.outlook() == theirs.outlook()
-
-  (left, right) = (ours.pieces.stretches(), theirs.pieces.stretches())
-  prove every stretch in left { ours.covers(stretch.range.start) }
-  prove every stretch in right { theirs.covers(stretch.range.start) }
-  prove ranges_of(left) == ranges_of(right)
-  prove every index, stretch in left { identical(stretch, right[index]) } by {
-    range_decides_stretch(stretch, right[index], ours.machine, stream)
-  }
-
-  prove identical(left, right)
+  Outlook.of(@machine, @origin, @pieces.stretches(), @length)
 }
