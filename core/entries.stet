@@ -2,7 +2,7 @@
 // is the state that it starts in.
 
 import ./machine { Machine, SpanEdge }
-import ./pass { state_after }
+import ./spec/pass { state_after }
 import ./range { Position, max_position }
 
 // A state, and whether one kind of span is open in it.

@@ -2,7 +2,7 @@
 
 import ./entries { Entries, true_entry_is_entry }
 import ./machine { Machine, max_amount }
-import ./pass
+import ./spec/pass
 import ./range { Position, Range }
 import ./readings {
   all_readings_meet, finished_has_readings, has_passes, has_readings, longest_is_read,

@@ -3,7 +3,7 @@
 
 import ./entries { Entry, is_entry }
 import ./machine { Machine, added }
-import ./pass { count_in, finishing_marks, marks_in, marks_to_end, state_after }
+import ./spec/pass { count_in, finishing_marks, marks_in, marks_to_end, state_after }
 import ./range { Position, Range }
 import ./scan { are_passes }
 import ./span_survival { closing, opening }

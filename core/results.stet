@@ -2,7 +2,7 @@
 
 import ./effect { Effect }
 import ./machine { Machine, added, are_distinct }
-import ./pass { count_in, finishing_marks, marks_in, marks_to_end, state_after }
+import ./spec/pass { count_in, finishing_marks, marks_in, marks_to_end, state_after }
 import ./range { Position, Range, max_position }
 import ./spans { longest_span, track_finds_longest, tracks_join }
 

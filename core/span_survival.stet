@@ -2,7 +2,7 @@
 
 import ./entries { Entry, entry_after, leaves_open }
 import ./machine { Machine, SpanEdge }
-import ./pass { last_changes, marked, marks_in }
+import ./spec/pass { last_changes, marked, marks_in }
 import ./range { Position, Range, max_position }
 import ./spans { Mark, just_closed, longest_span, open_since }
 import ./stretch { has_discard }

@@ -7,7 +7,7 @@ import ./machine { Machine, Signature, max_amount }
 import ./range { Position, Range, max_position }
 import ./refusal { Refusal }
 import ./scan { are_passes, from_every_state }
-import ./span_bounds { pass_fits }
+import ./spec/span_bounds { pass_fits }
 
 // What one range of a stream does to a machine. Its size doesn't depend on the range's.
 pub type Summary {

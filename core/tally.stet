@@ -3,7 +3,7 @@
 import ./effect { Effect }
 import ./machine { Machine }
 import ./outlook { Outlook }
-import ./pass { count_in }
+import ./spec/pass { count_in }
 import ./pieces { Pieces }
 import ./promise { is_true_of, pieces_add_up, summing_up_is_true }
 import ./range { Position, Range, are_in_order_and_apart, are_nonempty, max_position }

@@ -2,7 +2,7 @@
 // stretch's part of it is one of that stretch's readings.
 
 import ./machine { Machine, added }
-import ./pass { count_carries_on, count_in, last_changes, state_after, state_carries_on }
+import ./spec/pass { count_carries_on, count_in, last_changes, state_after, state_carries_on }
 import ./range { Position, Range, are_in_order_and_apart, are_nonempty, max_position }
 import ./readings { reading_count }
 import ./tally { Tally }

@@ -3,7 +3,7 @@
 
 import ./entries { Entry, entry_after, first_entry, true_entry_is_entry }
 import ./machine { Machine }
-import ./pass { marks_carry_on, marks_in, marks_to_end, state_after, state_carries_on }
+import ./spec/pass { marks_carry_on, marks_in, marks_to_end, state_after, state_carries_on }
 import ./range { Position, Range, max_position }
 import ./readings { all_readings_meet, reading_marks, reading_span, span_marks }
 import ./span_survival {

@@ -1,11 +1,11 @@
 // Defines one sequential pass, a symbol at a time. The other modules' claims compare their answers
 // with it, and it never runs.
 
-import ./machine { Changes, Machine, SpanEdge, added, max_amount }
-import ./range { Position, max_position }
-import ./spans { Mark }
+import ../machine { Changes, Machine, SpanEdge, added, max_amount }
+import ../range { Position, max_position }
+import ../spans { Mark }
 
-internal spec fn state_after(machine: Machine, from: Size, symbols: [u8]) -> Size {
+pub spec fn state_after(machine: Machine, from: Size, symbols: [u8]) -> Size {
   require from < machine.states.size
   claim result < machine.states.size
 
@@ -14,7 +14,7 @@ internal spec fn state_after(machine: Machine, from: Size, symbols: [u8]) -> Siz
 }
 
 // What the last of these symbols does.
-internal spec fn last_changes(machine: Machine, from: Size, symbols: [u8]) -> Changes {
+pub spec fn last_changes(machine: Machine, from: Size, symbols: [u8]) -> Changes {
   require from < machine.states.size, symbols.size > 0
 
   last = symbols.size - 1
@@ -22,7 +22,7 @@ internal spec fn last_changes(machine: Machine, from: Size, symbols: [u8]) -> Ch
 }
 
 // What these symbols add to one counter.
-internal spec fn count_in(machine: Machine, from: Size, symbols: [u8], counter: Size) -> Int {
+pub spec fn count_in(machine: Machine, from: Size, symbols: [u8], counter: Size) -> Int {
   require from < machine.states.size
   claim -max_amount * symbols.size <= result <= max_amount * symbols.size
 
@@ -32,13 +32,7 @@ internal spec fn count_in(machine: Machine, from: Size, symbols: [u8], counter: 
 }
 
 // What these symbols, of which the first is at `start`, do to one kind of span.
-internal spec fn marks_in(
-  machine: Machine,
-  from: Size,
-  start: Int,
-  symbols: [u8],
-  span: Int,
-) -> [Mark] {
+pub spec fn marks_in(machine: Machine, from: Size, start: Int, symbols: [u8], span: Int) -> [Mark] {
   require from < machine.states.size, 0 <= start, start + symbols.size <= max_position
 
   if symbols.is_empty() { return [] }
@@ -48,7 +42,7 @@ internal spec fn marks_in(
 }
 
 // The same, if the stream ends after these symbols.
-internal spec fn marks_to_end(
+pub spec fn marks_to_end(
   machine: Machine,
   from: Size,
   start: Int,
@@ -63,18 +57,18 @@ internal spec fn marks_to_end(
 }
 
 // What the end of a stream does to one kind of span: its ending runs, and the span is closed.
-internal spec fn finishing_marks(ending: Changes, end: Position, span: Int) -> [Mark] {
+pub spec fn finishing_marks(ending: Changes, end: Position, span: Int) -> [Mark] {
   marked(ending.edges, end, end, span) + [Mark { edge: :close, at: end }]
 }
 
-internal spec fn marked(edges: [SpanEdge], before: Position, after: Position, span: Int) -> [Mark] {
+pub spec fn marked(edges: [SpanEdge], before: Position, after: Position, span: Int) -> [Mark] {
   last = edges.last() else return []
   earlier = marked(edges[..edges.size - 1], before, after, span)
   if last.span != span { return earlier }
   earlier + [Mark { edge: last.edge, at: if last.is_after { after } else { before } }]
 }
 
-internal proof fn edges_join(
+pub proof fn edges_join(
   left: [SpanEdge],
   right: [SpanEdge],
   before: Position,
@@ -91,7 +85,7 @@ internal proof fn edges_join(
 
 // A pass can stop anywhere, and carry on from the state that it had reached.
 
-internal proof fn state_carries_on(machine: Machine, from: Size, left: [u8], right: [u8]) {
+pub proof fn state_carries_on(machine: Machine, from: Size, left: [u8], right: [u8]) {
   require from < machine.states.size
   claim state_after(machine, from, left + right)
     == state_after(machine, state_after(machine, from, left), right)
@@ -101,7 +95,7 @@ internal proof fn state_carries_on(machine: Machine, from: Size, left: [u8], rig
   }
 }
 
-internal proof fn count_carries_on(
+pub proof fn count_carries_on(
   machine: Machine,
   from: Size,
   left: [u8],
@@ -119,7 +113,7 @@ internal proof fn count_carries_on(
   }
 }
 
-internal proof fn marks_carry_on(
+pub proof fn marks_carry_on(
   machine: Machine,
   from: Size,
   start: Int,

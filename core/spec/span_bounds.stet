@@ -1,13 +1,13 @@
 // Proves that a span never runs backward or past the symbols that were counted, whatever the table
 // says, so that a caller can slice the stream with it.
 
-import ./effect { Effect }
-import ./machine { Machine, SpanEdge, are_late_edges_last }
+import ../effect { Effect }
+import ../machine { Machine, SpanEdge, are_late_edges_last }
 import ./pass { last_changes, marked, marks_in }
-import ./range { Position, max_position }
-import ./spans { Mark, Track, track_of }
+import ../range { Position, max_position }
+import ../spans { Mark, Track, track_of }
 
-internal proof fn pass_fits(
+pub proof fn pass_fits(
   effect: Effect,
   machine: Machine,
   from: Size,
@@ -24,7 +24,7 @@ internal proof fn pass_fits(
 }
 
 // All that an ending does happens at the stream's end.
-internal proof fn ending_fits(
+pub proof fn ending_fits(
   track: Track,
   edges: [SpanEdge],
   start: Position,

@@ -1,8 +1,8 @@
 // Defines which tables are accepted, and why others aren't. It's only for claims, and never runs.
 
-import ./machine { are_distinct }
+import ../machine { are_distinct }
 import ./meaning { amount_in, ending_actions, first_row }
-import ./tables { Action, Row, Table, TableError }
+import ../tables { Action, Row, Table, TableError }
 
 pub spec fn is_valid(source: Table) -> Bool {
   Table { start, counters, spans, rows, endings } = source
@@ -19,23 +19,23 @@ pub spec fn is_valid(source: Table) -> Bool {
     }
 }
 
-internal spec fn has_state(rows: [Row], state: Str) -> Bool {
+pub spec fn has_state(rows: [Row], state: Str) -> Bool {
   any row in rows { row.from == state }
 }
 
-internal spec fn has_row_for_every_symbol(rows: [Row], state: Str) -> Bool {
+pub spec fn has_row_for_every_symbol(rows: [Row], state: Str) -> Bool {
   every symbol: u8 { first_row(rows, state, symbol) is not none }
 }
 
 // Whether this row is the first to match some symbol.
-internal spec fn is_used(rows: [Row], index: Int) -> Bool {
+pub spec fn is_used(rows: [Row], index: Int) -> Bool {
   require 0 <= index < rows.size
 
   any symbol: u8 { first_row(rows, rows[index].from, symbol) == index }
 }
 
 // Whether the actions use only these names, and what they add to each counter fits in an Int.
-internal spec fn are_valid(actions: [Action], counters: [Text], spans: [Text]) -> Bool {
+pub spec fn are_valid(actions: [Action], counters: [Text], spans: [Text]) -> Bool {
   (every action in actions { is_listed(action, counters, spans) }) and every name in counters {
     Int.min_value() <= amount_in(actions, name) <= Int.max_value()
   }
@@ -66,13 +66,13 @@ pub spec fn has_fault(source: Table, fault: TableError) -> Bool {
   }
 }
 
-internal spec fn is_repeated(names: [Text], name: Str) -> Bool {
+pub spec fn is_repeated(names: [Text], name: Str) -> Bool {
   any later, each in names {
     each == name and any earlier in 0..later { names[earlier] == name }
   }
 }
 
-internal spec fn rows_have_fault(rows: [Row], fault: TableError) -> Bool {
+pub spec fn rows_have_fault(rows: [Row], fault: TableError) -> Bool {
   match fault {
     :no_row(state, symbol) => has_state(rows, state) and first_row(rows, state, symbol) is none
     :unused_row(index) => index < rows.size and not is_used(rows, index)
@@ -80,7 +80,7 @@ internal spec fn rows_have_fault(rows: [Row], fault: TableError) -> Bool {
   }
 }
 
-internal spec fn actions_have_fault(
+pub spec fn actions_have_fault(
   actions: [Action],
   counters: [Text],
   spans: [Text],

@@ -1,12 +1,12 @@
 // Defines what a table means, in the names that its user wrote. The claims compare a machine with
 // it, so it shares no code with one, and it never runs.
 
-import ./range { Position, max_position }
-import ./results { Results }
-import ./spans { Mark, longest_span }
-import ./tables { Action, Ending, Row, Symbols, Table }
+import ../range { Position, max_position }
+import ../results { Results }
+import ../spans { Mark, longest_span }
+import ../tables { Action, Ending, Row, Symbols, Table }
 
-internal spec fn matches(symbols: Symbols, symbol: u8) -> Bool {
+pub spec fn matches(symbols: Symbols, symbol: u8) -> Bool {
   match symbols {
     :one_of(listed) => any each in listed { each == symbol }
     :between(low, high) => low <= symbol and symbol <= high
@@ -15,33 +15,28 @@ internal spec fn matches(symbols: Symbols, symbol: u8) -> Bool {
 }
 
 // The index of the first of this state's rows that matches the symbol.
-internal spec fn first_row(rows: [Row], state: Str, symbol: u8) -> Int? {
+pub spec fn first_row(rows: [Row], state: Str, symbol: u8) -> Int? {
   rows.find_where(row => row.from == state and matches(row.on, symbol))
 }
 
 // A state's several endings are one list of actions.
-internal spec fn ending_actions(endings: [Ending], state: Str) -> [Action] {
+pub spec fn ending_actions(endings: [Ending], state: Str) -> [Action] {
   last = endings.last() else return []
   earlier = ending_actions(endings[..endings.size - 1], state)
   if last.state == state { earlier + last.actions } else { earlier }
 }
 
 // What these actions add to one counter.
-internal spec fn amount_in(actions: [Action], counter: Str) -> Int {
+pub spec fn amount_in(actions: [Action], counter: Str) -> Int {
   actions.sum(action => if action is :add(name, amount) and name == counter { amount } else { 0 })
 }
 
 // What these actions do to one kind of span, at a symbol that lies between two positions.
-internal spec fn marks_of(
-  actions: [Action],
-  span: Str,
-  before: Position,
-  after: Position,
-) -> [Mark] {
+pub spec fn marks_of(actions: [Action], span: Str, before: Position, after: Position) -> [Mark] {
   marks_before(actions, span, before) + marks_after(actions, span, after)
 }
 
-internal spec fn marks_before(actions: [Action], span: Str, at: Position) -> [Mark] {
+pub spec fn marks_before(actions: [Action], span: Str, at: Position) -> [Mark] {
   claim every mark in result { mark.at == at }
 
   last = actions.last() else return []
@@ -54,7 +49,7 @@ internal spec fn marks_before(actions: [Action], span: Str, at: Position) -> [Ma
   }
 }
 
-internal spec fn marks_after(actions: [Action], span: Str, at: Position) -> [Mark] {
+pub spec fn marks_after(actions: [Action], span: Str, at: Position) -> [Mark] {
   claim every mark in result { mark.at == at }
 
   last = actions.last() else return []
@@ -97,7 +92,7 @@ pub spec fn final_total(source: Table, stream: [u8], counter: Str) -> Int {
   total_of(source, stream, counter) + amount_in(final_actions(source, stream), counter)
 }
 
-internal spec fn all_marks(source: Table, symbols: [u8], span: Str) -> [Mark] {
+pub spec fn all_marks(source: Table, symbols: [u8], span: Str) -> [Mark] {
   require symbols.size <= max_position
 
   row = last_row(source, symbols) else return []

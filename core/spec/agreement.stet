@@ -1,15 +1,15 @@
 // Proves that a machine which follows a table a step at a time gives that table's results on any
 // stream. This carries the other modules' claims over from machines to tables.
 
-import ./machine { Machine }
+import ../machine { Machine }
 import ./meaning {
   all_marks, are_final_results, are_results_so_far, final_total, state_reached, total_of,
   with_start,
 }
 import ./pass { count_in, marks_in, state_after }
-import ./range { max_position }
-import ./results { Results }
-import ./tables { Table }
+import ../range { max_position }
+import ../results { Results }
+import ../tables { Table }
 
 pub proof fn final_results_agree(
   results: Results,
