@@ -265,7 +265,7 @@ No index in the library is out of range, and no sum in a join or an outlook over
 - For joins, reports and outlooks, it also assumes a stream of at most 2^48 symbols, counting the missing ones. Past that, joins and outlooks are only tested, and reports aren't tested.
 - Tables are told apart by a SHA-256 hash of all that's in them, so the proofs assume that two tables never have the same hash.
 
-To read the definitions, see core/meaning.stet for one pass, `longest_span` in core/spans.stet for which span wins, and core/validity.stet for which tables are accepted. proved.stet ties the calls together, from a table to its report, and core/outlook_laws.stet compares outlooks.
+To read the definitions, see core/spec/meaning.stet for one pass, `longest_span` in core/spans.stet for which span wins, and core/spec/validity.stet for which tables are accepted. proved.stet ties the calls together, from a table to its report, and core/outlook/spec/laws.stet compares outlooks.
 
 ## What's only tested or checked
 - That the proofs' definitions say what this page does. Random tables, starting states, streams, cuts and orders are compared with a separate plain pass, beside examples that were worked out by hand.

@@ -9,10 +9,10 @@ must only panic explicitly
 
 import ./core/machine
 import ./core/outlook
+import ./core/outlook/stretch
 import ./core/range
 import ./core/refusal
 import ./core/results
-import ./core/stretch
 import ./core/summary
 import ./core/tables
 import ./core/tally

@@ -4,12 +4,12 @@ must only panic explicitly
 
 import json
 import ./chunkcount { Machine, Position, Range, Report, Results, Summary, Table, Tally }
+import ./core/results { spans_lie_within }
 import ./core/spec/agreement
 import ./core/spec/meaning {
   are_final_results, are_results_so_far, are_totals_before_endings, final_total, state_reached,
   total_of, with_start,
 }
-import ./core/results { spans_lie_within }
 import ./core/spec/validity { is_valid }
 
 // Goes from a table as its user wrote it to a report. Whichever chunks arrive, in any order, the

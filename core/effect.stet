@@ -1,10 +1,10 @@
 // What a stretch of symbols does to a machine that enters it in one particular state.
 
 import ./machine { Changes, Machine, added }
-import ./spec/pass { count_in, finishing_marks, marked, marks_in, state_after }
 import ./range { Position, max_position }
-import ./spec/span_bounds { ending_fits }
 import ./spans { Mark, Track, track_of, tracks_join }
+import ./spec/pass { count_in, finishing_marks, marked, marks_in, state_after }
+import ./spec/span_bounds { ending_fits }
 
 // A count is at most 2^63 symbols times 2^63 for each, so an i128 holds it in any grouping.
 internal data Effect { state: Size, counts: List<i128>, tracks: List<Track> }

@@ -5,15 +5,15 @@ part machine/checking, machine/names, machine/actions, machine/rows, machine/fol
 
 import sha256
 import ./digest { hashed_text }
-import ./spec/meaning { amount_in, ending_actions, first_row, marks_after, marks_before, marks_of }
-import ./spec/pass { marked }
 import ./range { Position }
 import ./spans { Edge }
-import ./tables { Action, Ending, Row, Table, TableError }
+import ./spec/meaning { amount_in, ending_actions, first_row, marks_after, marks_before, marks_of }
+import ./spec/pass { marked }
 import ./spec/validity {
   actions_have_fault, are_valid, has_fault, has_row_for_every_symbol, has_state, is_repeated,
   is_used, is_valid, rows_have_fault,
 }
+import ./tables { Action, Ending, Row, Table, TableError }
 
 // A table that has been checked, and is ready to run.
 pub type Machine {

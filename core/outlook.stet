@@ -1,17 +1,24 @@
 // Says what's certain from all of a stream that has arrived, despite its gaps.
+//
+// A stretch is an unbroken range that has arrived. It has a reading for each way in which it could
+// be entered (outlook/entries.stet), and what all of those have in common is certain
+// (outlook/stretch.stet). `Outlook.of` sums that up over the stretches. To see why the answer is
+// true, begin at outlook/spec/promise.stet. Nothing in that folder runs.
 
-import ./entries { Entries, true_entry_is_entry }
 import ./machine { Machine, max_amount }
-import ./spec/pass
-import ./range { Position, Range }
-import ./readings {
+import ./outlook/entries { Entries, true_entry_is_entry }
+import ./outlook/spec/readings {
   all_readings_meet, finished_has_readings, has_passes, has_readings, longest_is_read,
   ranges_to_read, reading_span,
 }
+import ./outlook/spec/true_counts { true_sum }
+import ./outlook/stretch {
+  Bounds, CertainSpan, Stretch, are_stretches, end_of, has_discard, ranges_of,
+}
+import ./range { Position, Range }
 import ./results { Results, named }
 import ./scan { from_every_state }
-import ./stretch { Bounds, CertainSpan, Stretch, are_stretches, end_of, has_discard, ranges_of }
-import ./true_counts { true_sum }
+import ./spec/pass
 
 pub data Outlook {
   // The number of symbols that have arrived.

@@ -2,10 +2,10 @@
 
 import sorted { SortedMap }
 import ./machine { Machine, Signature }
+import ./outlook/spec/readings { has_passes }
+import ./outlook/stretch { Stretch, are_stretches, ranges_of }
 import ./range { Position, Range, are_in_order_and_apart, are_nonempty }
-import ./readings { has_passes }
 import ./refusal { Refusal }
-import ./stretch { Stretch, are_stretches, ranges_of }
 import ./summary { Summary }
 
 internal type Pieces {

@@ -2,9 +2,9 @@
 
 import ./effect { Effect }
 import ./machine { Machine, added, are_distinct }
-import ./spec/pass { count_in, finishing_marks, marks_in, marks_to_end, state_after }
 import ./range { Position, Range, max_position }
 import ./spans { longest_span, track_finds_longest, tracks_join }
+import ./spec/pass { count_in, finishing_marks, marks_in, marks_to_end, state_after }
 
 pub data Results {
   // The state that the machine reached.

@@ -3,16 +3,16 @@
 import ./effect { Effect }
 import ./machine { Machine }
 import ./outlook { Outlook }
-import ./spec/pass { count_in }
+import ./outlook/spec/promise { is_true_of, pieces_add_up, summing_up_is_true }
+import ./outlook/spec/readings { ranges_to_read }
+import ./outlook/spec/true_counts { arrived_before }
 import ./pieces { Pieces }
-import ./promise { is_true_of, pieces_add_up, summing_up_is_true }
 import ./range { Position, Range, are_in_order_and_apart, are_nonempty, max_position }
-import ./readings { ranges_to_read }
 import ./refusal { Refusal }
 import ./results { Results, named, spans_lie_within }
+import ./spec/pass { count_in }
 import ./summary { Summary }
 import ./tables { TableError }
-import ./true_counts { arrived_before }
 
 pub type Tally {
   pub readonly machine: Machine,
@@ -234,7 +234,7 @@ pub fn Tally.outlook(self) -> Outlook {
     summing_up_is_true(result, self, stream)
   }
 
-  // The laws in outlook_laws.stet rest on this.
+  // The laws in outlook/spec/laws.stet rest on this.
   claim every stream: List<u8> {
     if @describes(stream) {
       result.sums_up(@machine, @origin, stream, @length, @stretch_ranges())

@@ -2,14 +2,14 @@
 // stream. This carries the other modules' claims over from machines to tables.
 
 import ../machine { Machine }
+import ../range { max_position }
+import ../results { Results }
+import ../tables { Table }
 import ./meaning {
   all_marks, are_final_results, are_results_so_far, final_total, state_reached, total_of,
   with_start,
 }
 import ./pass { count_in, marks_in, state_after }
-import ../range { max_position }
-import ../results { Results }
-import ../tables { Table }
 
 pub proof fn final_results_agree(
   results: Results,

@@ -3,9 +3,9 @@
 
 import ../effect { Effect }
 import ../machine { Machine, SpanEdge, are_late_edges_last }
-import ./pass { last_changes, marked, marks_in }
 import ../range { Position, max_position }
 import ../spans { Mark, Track, track_of }
+import ./pass { last_changes, marked, marks_in }
 
 pub proof fn pass_fits(
   effect: Effect,

@@ -1,8 +1,8 @@
 // Defines which tables are accepted, and why others aren't. It's only for claims, and never runs.
 
 import ../machine { are_distinct }
-import ./meaning { amount_in, ending_actions, first_row }
 import ../tables { Action, Row, Table, TableError }
+import ./meaning { amount_in, ending_actions, first_row }
 
 pub spec fn is_valid(source: Table) -> Bool {
   Table { start, counters, spans, rows, endings } = source

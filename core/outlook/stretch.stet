@@ -1,20 +1,20 @@
 // What's certain about one unbroken range of a stream, whichever way it was entered.
 
-import ./effect { Effect }
+import ../effect { Effect }
+import ../machine { Changes, Machine, max_amount }
+import ../range { Position, Range, are_in_order_and_apart }
+import ../spans { Mark, Track }
 import ./entries { Entry, are_states_of }
-import ./machine { Changes, Machine, max_amount }
-import ./range { Position, Range, are_in_order_and_apart }
-import ./spans { Mark, Track }
 
 // A whole unbroken range that has arrived, with its effect from each state.
-internal data Stretch {
+pub data Stretch {
   range: Range,
   effects: [Effect],
   // Whether the effects include the stream's end: its endings have run, and its spans are closed.
   is_finished: ProofOnly<Bool> = proof_only(false),
 }
 
-internal spec fn Stretch.fits(self, machine: Machine) -> Bool {
+pub spec fn Stretch.fits(self, machine: Machine) -> Bool {
   @range.start <= @range.end and @effects.size == machine.states.size and every effect in @effects {
     effect.state < machine.states.size
       and effect.counts.size == machine.counters.size
@@ -24,7 +24,7 @@ internal spec fn Stretch.fits(self, machine: Machine) -> Bool {
 }
 
 // Whether no count is more than its symbols could add, with an ending if it's finished.
-internal spec fn Stretch.is_bounded(self) -> Bool {
+pub spec fn Stretch.is_bounded(self) -> Bool {
   most = max_amount * (@range.end - @range.start + Int(@is_finished))
   every effect in @effects {
     every count in effect.counts { -most <= count <= most }
@@ -32,16 +32,14 @@ internal spec fn Stretch.is_bounded(self) -> Bool {
 }
 
 // Whether they fit the machine, and are in order with a gap between any two.
-internal spec fn are_stretches(stretches: [Stretch], machine: Machine) -> Bool {
+pub spec fn are_stretches(stretches: [Stretch], machine: Machine) -> Bool {
   (every stretch in stretches { stretch.fits(machine) and stretch.is_bounded() })
     and are_in_order_and_apart(ranges_of(stretches))
 }
 
-internal spec fn ranges_of(stretches: [Stretch]) -> [Range] {
-  stretches.map(stretch => stretch.range)
-}
+pub spec fn ranges_of(stretches: [Stretch]) -> [Range] { stretches.map(stretch => stretch.range) }
 
-internal spec fn end_of(stretches: [Stretch]) -> Position { stretches.last()?.range.end else 0 }
+pub spec fn end_of(stretches: [Stretch]) -> Position { stretches.last()?.range.end else 0 }
 
 // What the symbols that have arrived add to a counter lies between these, or is one of them.
 pub data Bounds { least: i128, most: i128 }
@@ -54,7 +52,7 @@ pub spec fn CertainSpan.is_met_by(self, part: Range) -> Bool {
 }
 
 // The least and the most that its readings add to a counter.
-internal fn Stretch.bounds(self, entries: [Entry], counter: Size) -> Bounds {
+pub fn Stretch.bounds(self, entries: [Entry], counter: Size) -> Bounds {
   proved require are_states_of(entries, @effects.size)
   proved require every effect in @effects { counter < effect.counts.size }
   claim every entry in entries {
@@ -76,7 +74,7 @@ internal fn Stretch.bounds(self, entries: [Entry], counter: Size) -> Bounds {
 }
 
 // The span that's certain whichever of its readings is the true one, unless one of them has none.
-internal fn Stretch.offer(self, entries: [Entry], span: Size, may_discard: Bool) -> CertainSpan? {
+pub fn Stretch.offer(self, entries: [Entry], span: Size, may_discard: Bool) -> CertainSpan? {
   proved require are_states_of(entries, @effects.size)
   proved require every effect in @effects {
     span < effect.tracks.size and effect.tracks[span].lies_within(@range.start, @range.end)
@@ -106,7 +104,7 @@ internal fn Stretch.offer(self, entries: [Entry], span: Size, may_discard: Bool)
 
 // The longest span of one reading. One that's open at either end is measured to there, though at
 // the far end it only counts if nothing could discard it later.
-internal fn Stretch.longest(self, entry: Entry, span: Size, may_discard: Bool) -> Range? {
+pub fn Stretch.longest(self, entry: Entry, span: Size, may_discard: Bool) -> Range? {
   proved require entry.state < @effects.size, span < @effects[entry.state].tracks.size
   claim if result is some(found)
       and @effects[entry.state].tracks[span].lies_within(@range.start, @range.end) {
@@ -126,7 +124,7 @@ internal fn Stretch.longest(self, entry: Entry, span: Size, may_discard: Bool) -
 }
 
 // Whether any of the table's rows or endings discards this span.
-internal fn has_discard(machine: Machine, span: Size) -> Bool {
+pub fn has_discard(machine: Machine, span: Size) -> Bool {
   machine.steps.any(step => is_discarded_by(step.changes, span))
     or machine.endings.any(ending => is_discarded_by(ending, span))
 }

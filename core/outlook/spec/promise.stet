@@ -1,10 +1,10 @@
 // Defines what a tally's outlook promises of the whole stream, and proves that summing up its
 // stretches keeps that promise.
 
-import ./outlook { Outlook }
-import ./range { Range, are_nonempty, max_position }
+import ../../outlook { Outlook }
+import ../../range { Range, are_nonempty, max_position }
+import ../../tally { Tally }
 import ./readings { all_readings_meet }
-import ./tally { Tally }
 import ./true_counts {
   added_by_arrived, are_arrived, arrived_before, sizes_add_up, true_sum, true_sum_is_added,
 }
@@ -26,7 +26,7 @@ pub spec fn is_true_of(outlook: Outlook, tally: Tally, stream: [u8]) -> Bool {
     }
 }
 
-internal proof fn summing_up_is_true(outlook: Outlook, tally: Tally, stream: List<u8>) {
+pub proof fn summing_up_is_true(outlook: Outlook, tally: Tally, stream: List<u8>) {
   spec (machine, origin, length) = (tally.machine, tally.origin, tally.length)
 
   require tally.could_be(stream)
@@ -56,7 +56,7 @@ internal proof fn summing_up_is_true(outlook: Outlook, tally: Tally, stream: Lis
   }
 }
 
-internal proof fn pieces_add_up(tally: Tally) {
+pub proof fn pieces_add_up(tally: Tally) {
   claim tally.pieces.ranges().sum(range => range.end - range.start)
     == arrived_before(tally, max_position)
 

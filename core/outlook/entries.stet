@@ -1,17 +1,17 @@
 // Finds the ways in which a stretch could be entered, whatever came before it. A stream's `origin`
 // is the state that it starts in.
 
-import ./machine { Machine, SpanEdge }
-import ./spec/pass { state_after }
-import ./range { Position, max_position }
+import ../machine { Machine, SpanEdge }
+import ../range { Position, max_position }
+import ../spec/pass { state_after }
 
 // A state, and whether one kind of span is open in it.
-internal data Entry { state: Size, is_open: Bool }
+pub data Entry { state: Size, is_open: Bool }
 
-internal type Entries { at_start: [Entry; 1], after_gap: List<Entry> }
+pub type Entries { at_start: [Entry; 1], after_gap: List<Entry> }
 
 // Whether a stretch that begins here has a reading from this entry.
-internal spec fn is_entry(
+pub spec fn is_entry(
   machine: Machine,
   origin: Size,
   start: Position,
@@ -27,7 +27,7 @@ internal spec fn is_entry(
 // Any number of symbols, even more than a List could hold.
 spec data Path { symbols: List<u8> }
 
-internal spec fn is_reached(machine: Machine, origin: Size, entry: Entry, span: Size?) -> Bool {
+pub spec fn is_reached(machine: Machine, origin: Size, entry: Entry, span: Size?) -> Bool {
   require origin < machine.states.size
 
   any path: Path {
@@ -35,7 +35,7 @@ internal spec fn is_reached(machine: Machine, origin: Size, entry: Entry, span: 
   }
 }
 
-internal spec fn entry_after(machine: Machine, from: Entry, symbols: [u8], span: Size?) -> Entry {
+pub spec fn entry_after(machine: Machine, from: Entry, symbols: [u8], span: Size?) -> Entry {
   require from.state < machine.states.size
   claim result.state == state_after(machine, from.state, symbols)
 
@@ -43,7 +43,7 @@ internal spec fn entry_after(machine: Machine, from: Entry, symbols: [u8], span:
   entry_after(machine, from, symbols[..symbols.size - 1], span).after(machine, last, span)
 }
 
-internal spec fn Entries.are_exact(self, machine: Machine, origin: Size, span: Size?) -> Bool {
+pub spec fn Entries.are_exact(self, machine: Machine, origin: Size, span: Size?) -> Bool {
   require origin < machine.states.size
 
   every start: Position {
@@ -53,12 +53,12 @@ internal spec fn Entries.are_exact(self, machine: Machine, origin: Size, span: S
   }
 }
 
-internal spec fn are_states_of(entries: [Entry], states: Int) -> Bool {
+pub spec fn are_states_of(entries: [Entry], states: Int) -> Bool {
   entries.size > 0 and every entry in entries { entry.state < states }
 }
 
 // If no span is named, none is ever open, so each state is listed once.
-internal fn Entries.new(machine: Machine, origin: Size, span: Size?) -> Entries {
+pub fn Entries.new(machine: Machine, origin: Size, span: Size?) -> Entries {
   proved require origin < machine.states.size
   claim result.are_exact(machine, origin, span)
 
@@ -66,11 +66,11 @@ internal fn Entries.new(machine: Machine, origin: Size, span: Size?) -> Entries 
 }
 
 // The entries of a stretch that begins here. It has a reading for each.
-internal fn Entries.at(self, start: Position) -> [Entry] {
+pub fn Entries.at(self, start: Position) -> [Entry] {
   if start == 0 { @at_start } else { @after_gap }
 }
 
-internal fn first_entry(origin: Size) -> Entry { Entry { state: origin, is_open: false } }
+pub fn first_entry(origin: Size) -> Entry { Entry { state: origin, is_open: false } }
 
 // Wherever one or more symbols can lead from the origin.
 fn entries_after_gap(machine: Machine, origin: Size, span: Size?) -> List<Entry> {
@@ -164,7 +164,7 @@ fn Entry.after(self, machine: Machine, symbol: u8, span: Size?) -> Entry {
 }
 
 // Whether the span is open after these edges, or none if they leave it as it was.
-internal fn leaves_open(edges: [SpanEdge], span: Size?) -> Bool? {
+pub fn leaves_open(edges: [SpanEdge], span: Size?) -> Bool? {
   (try edges.last_where(each => each.span == span)).edge is :open
 }
 
@@ -190,7 +190,7 @@ proof fn paths_stay_within(
 }
 
 // One or more symbols lead from any entry to one that can follow a gap.
-internal proof fn symbols_reach(
+pub proof fn symbols_reach(
   machine: Machine,
   origin: Size,
   from: Entry,
@@ -212,7 +212,7 @@ internal proof fn symbols_reach(
 }
 
 // So whatever comes before a stretch, one of its readings is the true one.
-internal proof fn true_entry_is_entry(machine: Machine, origin: Size, before: [u8], span: Size?) {
+pub proof fn true_entry_is_entry(machine: Machine, origin: Size, before: [u8], span: Size?) {
   require origin < machine.states.size, before.size <= max_position
   claim is_entry(
     machine,

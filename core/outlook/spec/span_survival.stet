@@ -1,11 +1,11 @@
 // Proves that a span which is found in some marks is still there when others surround them.
 
-import ./entries { Entry, entry_after, leaves_open }
-import ./machine { Machine, SpanEdge }
-import ./spec/pass { last_changes, marked, marks_in }
-import ./range { Position, Range, max_position }
-import ./spans { Mark, just_closed, longest_span, open_since }
-import ./stretch { has_discard }
+import ../../machine { Machine, SpanEdge }
+import ../../range { Position, Range, max_position }
+import ../../spans { Mark, just_closed, longest_span, open_since }
+import ../../spec/pass { last_changes, marked, marks_in }
+import ../entries { Entry, entry_after, leaves_open }
+import ../stretch { has_discard }
 
 // Whether one of the spans that these marks close takes in all of `part`.
 pub spec fn close_around(marks: [Mark], part: Range) -> Bool {

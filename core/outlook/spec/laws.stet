@@ -1,14 +1,14 @@
 // Proves how an outlook compares with the final report, and with other outlooks on its stream.
 
-import ./entries { Entry, entry_after, first_entry, is_entry, symbols_reach }
-import ./machine { Machine }
+import ../../machine { Machine }
+import ../../range { Position, Range, are_nonempty, max_position }
+import ../../results { Results, spans_lie_within }
+import ../../tally { Tally }
+import ../entries { Entry, entry_after, first_entry, is_entry, symbols_reach }
+import ../stretch { CertainSpan, ranges_of }
 import ./promise { stretches_are_what_arrived }
-import ./range { Position, Range, are_nonempty, max_position }
 import ./readings { all_readings_meet, range_decides_stretch, reading_span, span_marks }
-import ./results { Results, spans_lie_within }
 import ./span_survival { longest_is_no_shorter }
-import ./stretch { CertainSpan, ranges_of }
-import ./tally { Tally }
 import ./true_counts { are_arrived, true_sum }
 import ./true_spans { span_survives_growth }
 

@@ -1,11 +1,11 @@
 // Defines what the symbols that have arrived add in the one true pass, and proves that each
 // stretch's part of it is one of that stretch's readings.
 
-import ./machine { Machine, added }
-import ./spec/pass { count_carries_on, count_in, last_changes, state_after, state_carries_on }
-import ./range { Position, Range, are_in_order_and_apart, are_nonempty, max_position }
+import ../../machine { Machine, added }
+import ../../range { Position, Range, are_in_order_and_apart, are_nonempty, max_position }
+import ../../spec/pass { count_carries_on, count_in, last_changes, state_after, state_carries_on }
+import ../../tally { Tally }
 import ./readings { reading_count }
-import ./tally { Tally }
 
 // How many of the first `end` symbols have arrived.
 pub spec fn arrived_before(tally: Tally, end: Position) -> Int {
@@ -34,7 +34,7 @@ spec fn added_before(tally: Tally, stream: [u8], end: Position, counter: Size) -
 }
 
 // What these ranges add, when each is read from the state that the stream really has there.
-internal spec fn true_sum(
+pub spec fn true_sum(
   machine: Machine,
   origin: Size,
   stream: [u8],

@@ -1,16 +1,16 @@
 // Defines what a certain span promises of the whole stream, and proves that a span which all of a
 // stretch's readings have keeps that promise.
 
-import ./entries { Entry, entry_after, first_entry, true_entry_is_entry }
-import ./machine { Machine }
-import ./spec/pass { marks_carry_on, marks_in, marks_to_end, state_after, state_carries_on }
-import ./range { Position, Range, max_position }
+import ../../machine { Machine }
+import ../../range { Position, Range, max_position }
+import ../../spec/pass { marks_carry_on, marks_in, marks_to_end, state_after, state_carries_on }
+import ../entries { Entry, entry_after, first_entry, true_entry_is_entry }
+import ../stretch { CertainSpan, has_discard }
 import ./readings { all_readings_meet, reading_marks, reading_span, span_marks }
 import ./span_survival {
   close_around, edges_keep_spans, entry_agrees_with_marks, opening, span_survives,
   symbols_keep_spans,
 }
-import ./stretch { CertainSpan, has_discard }
 
 // Whether one pass over the whole stream has a span with this many of its symbols in this range.
 pub spec fn has_span(

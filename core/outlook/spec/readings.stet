@@ -1,17 +1,17 @@
 // Defines the readings of a stretch, from the stream's own symbols. It's only for claims, and never
 // runs.
 
-import ./entries { Entry, is_entry }
-import ./machine { Machine, added }
-import ./spec/pass { count_in, finishing_marks, marks_in, marks_to_end, state_after }
-import ./range { Position, Range }
-import ./scan { are_passes }
+import ../../machine { Machine, added }
+import ../../range { Position, Range }
+import ../../scan { are_passes }
+import ../../spans { Mark, longest_span, track_finds_longest, track_of, tracks_join }
+import ../../spec/pass { count_in, finishing_marks, marks_in, marks_to_end, state_after }
+import ../entries { Entry, is_entry }
+import ../stretch { CertainSpan, Stretch, has_discard }
 import ./span_survival { closing, opening }
-import ./spans { Mark, longest_span, track_finds_longest, track_of, tracks_join }
-import ./stretch { CertainSpan, Stretch, has_discard }
 
 // The ranges that have readings. A length of 0 counts as one that's empty, since its ending runs.
-internal spec fn ranges_to_read(arrived: [Range], length: Position?) -> [Range] {
+pub spec fn ranges_to_read(arrived: [Range], length: Position?) -> [Range] {
   if length == 0 { [Range { start: 0, end: 0 }] } else { arrived }
 }
 
@@ -67,7 +67,7 @@ internal spec fn span_marks(
     + closing(has_discard(machine, span), range.end)
 }
 
-internal spec fn reading_span(
+pub spec fn reading_span(
   machine: Machine,
   stream: [u8],
   length: Position?,
@@ -81,7 +81,7 @@ internal spec fn reading_span(
 }
 
 // Whether each reading's longest span has at least this size, and lies within this range.
-internal spec fn all_readings_meet(
+pub spec fn all_readings_meet(
   machine: Machine,
   origin: Size,
   stream: [u8],
@@ -101,7 +101,7 @@ internal spec fn all_readings_meet(
 }
 
 // Whether its effects are those of one pass over its range, from every state.
-internal spec fn has_passes(stretch: Stretch, machine: Machine, stream: [u8]) -> Bool {
+pub spec fn has_passes(stretch: Stretch, machine: Machine, stream: [u8]) -> Bool {
   stretch.range.start <= stretch.range.end <= stream.size
     and not stretch.is_finished
     and are_passes(
@@ -113,7 +113,7 @@ internal spec fn has_passes(stretch: Stretch, machine: Machine, stream: [u8]) ->
 }
 
 // Whether its effects are those of its readings, and so have been finished if they should be.
-internal spec fn has_readings(
+pub spec fn has_readings(
   stretch: Stretch,
   machine: Machine,
   stream: [u8],
@@ -143,7 +143,7 @@ internal proof fn range_decides_stretch(
   claim identical(ours, theirs)
 }
 
-internal proof fn finished_has_readings(
+pub proof fn finished_has_readings(
   stretch: Stretch,
   ended: Stretch,
   machine: Machine,
@@ -170,7 +170,7 @@ internal proof fn finished_has_readings(
   }
 }
 
-internal proof fn longest_is_read(
+pub proof fn longest_is_read(
   stretch: Stretch,
   machine: Machine,
   stream: [u8],

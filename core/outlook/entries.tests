@@ -1,5 +1,5 @@
-import ../tests/samples
-import ./tables { Action, Row, Table }
+import ../../tests/samples
+import ../tables { Action, Row, Table }
 
 // An entry with the span open is written with a "(" after its state.
 fn entries(source: Table, span: Size?, origin: Size? = none) -> List<Text> {
