@@ -1,7 +1,7 @@
 // Counts the records and fields of a CSV file, whose chunks are read on several cores. A quoted
 // field may hold commas and line breaks, so no chunk can tell by itself where its records begin.
 
-import chunkcount { Action, Ending, Machine, Results, Row, Summary, Table, Tally }
+import chunkcount { Action, Ending, Machine, Range, Results, Row, Summary, Table, Tally }
 import cores
 import io
 
@@ -43,43 +43,21 @@ fn csv_table() -> Table {
   }
 }
 
-// A tally can't tell one stream from another. So every chunk is read through one handle, in case
-// the file is replaced, and this fails if it's edited.
-fn tally_file(path: Path, chunk_size: Int) -> Tally {
+// Cuts a range of the file into chunks, summarizes them on several cores, and adds each to the
+// tally as soon as it's ready.
+fn tally_chunks(take begun: Tally, file: io.File, range: Range, chunk_size: Int) -> Tally {
   require chunk_size > 0
 
-  file = io.open(path)
-  length = file.size()
-  file.fail_if_changed(() => tally_chunks(file, length, chunk_size))
-}
-
-fn tally_chunks(file: io.File, length: Size, chunk_size: Int) -> Tally {
-  require chunk_size > 0
-
-  head = read_chunk(file, 0, min(utf8_mark.size, length))
-  if head is [0xff, 0xfe, ..] | [0xfe, 0xff, ..] { fail Utf16File {} }
-
-  machine = Machine(csv_table())
-  var begun = Tally(machine, length), first: Size = 0
-  if head == utf8_mark {
-    // Blank lines stand in for the mark, since they too take up positions and are in no record.
-    begun.add(Summary.of(machine, 0, "\n".repeat(utf8_mark.size)))
-    first = utf8_mark.size
-  }
-
+  machine = begun.machine
   starts =
-    List.filled_by((length - first).ceil_div(chunk_size), index => first + index * chunk_size)
-  var whole = cores.fold(
+    List.filled_by(range.size().ceil_div(chunk_size), index => range.start + index * chunk_size)
+  cores.fold(
     starts,
     :any_order,
     begun,
-    start => summarize(machine, file, start, min(chunk_size, length - start)),
+    start => summarize(machine, file, start, min(chunk_size, range.end - start)),
     (edit tally, summary) => tally.add(summary),
   )
-
-  // Some files, such as those in /proc, hold more than their size says. The tally refuses that.
-  whole.add(summarize(machine, file, length, 1))
-  whole
 }
 
 // If the file ends early, this summarizes less than was asked for, and the tally reports the gap.
@@ -92,6 +70,39 @@ fn read_chunk(file: io.File, start: Size, size: Size) -> List<u8> {
   filled = file.read_at(start, edit buffer)
   buffer.truncate(filled)
   buffer
+}
+
+// A tally can't tell one stream from another. So every chunk is read through one handle, in case
+// the file is replaced, and this fails if it's edited.
+fn tally_file(path: Path, chunk_size: Int) -> Tally {
+  require chunk_size > 0
+
+  file = io.open(path)
+  length = file.size()
+  file.fail_if_changed(() => {
+    var tally = Tally(Machine(csv_table()), length)
+    start = skip_byte_order_mark(edit tally, file, length)
+    tally = tally_chunks(tally, file, Range { start, end: length }, chunk_size)
+    refuse_extra_bytes(edit tally, file, length)
+    tally
+  })
+}
+
+// Accounts for UTF-8's mark, if the file has one, and returns where its text begins. It fails on
+// UTF-16's.
+fn skip_byte_order_mark(edit tally: Tally, file: io.File, length: Size) -> Size {
+  head = read_chunk(file, 0, min(utf8_mark.size, length))
+  if head is [0xff, 0xfe, ..] | [0xfe, 0xff, ..] { fail Utf16File {} }
+  if head != utf8_mark { return 0 }
+
+  // Blank lines stand in for the mark, since they too take up positions and are in no record.
+  tally.add(Summary.of(tally.machine, 0, "\n".repeat(utf8_mark.size)))
+  utf8_mark.size
+}
+
+// Some files, such as those in /proc, hold more than their size says. The tally refuses that.
+fn refuse_extra_bytes(edit tally: Tally, file: io.File, length: Size) {
+  tally.add(summarize(tally.machine, file, length, 1))
 }
 
 fn print_results(results: Results) {
