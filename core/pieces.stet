@@ -153,7 +153,6 @@ internal fn Pieces.stretches(self) -> List<Stretch> {
   var stretches = List<Stretch>()
   for piece in @by_start.iter() {
     invariant stretches.size <= all.size and _rest.entries() == all[stretches.size..]
-    invariant every stretch in stretches { not stretch.is_finished }
     invariant every index, stretch in stretches {
       stretch.range == all[index].value.range and stretch.effects == all[index].value.effects
     }

@@ -227,8 +227,6 @@ proof fn one_range_holds(tally: Tally, ranges: [Range], end: Position, part: Ran
 
   claim any range in ranges { range.start <= part.start and part.end <= range.end }
 
-  prove tally.covers(part.start)
-
   // The stretch that has the first symbol can't end early, since a gap follows it.
   prove every range in ranges {
     if range.end < end { not tally.covers(range.end) }

@@ -79,6 +79,8 @@ internal proof fn span_survives_growth(
 
   (symbols, after) = (stream[inner.start..inner.end], stream[inner.end..outer.end])
   state = state_after(machine, entry.state, symbols)
+
+  // The outer range is read in three parts, and each carries on from the one before.
   prove stream[outer.start..outer.end] == before + symbols + after
   state_carries_on(machine, from.state, before, symbols)
   state_carries_on(machine, from.state, before + symbols, after)
